@@ -1,0 +1,24 @@
+# Notes
+
+## Open questions
+
+- **Where is the pre-trigger count configured?** SPEC.md doesn't list it among the things that a
+  drive uploads, so it's a setting of the drive on this server. An upload whose indexes put the
+  trigger anywhere else is rejected, and never shifted to fit. If a drive is reconfigured, an admin
+  has to change the setting here too, or its uploads are rejected until they do.
+- **Can a capture's phases have different full scales?** SPEC.md speaks of one full scale, and
+  defines the peak by samples and not by amps, so a capture has one for all of its phases.
+- **Where do times come from?** SPEC.md doesn't say, so each upload gives the time of its trip and
+  its sample period. Offsets are measured from the trigger, and dates are in UTC.
+- **Who may browse?** SPEC.md only gives drives a credential. Here engineers sign in too, and each
+  of them sees every drive.
+
+## Rules that must always hold
+
+1. I see the samples in the order that the drive took them: position i is the buffer's sample at
+   (write index + i) modulo its length, with none lost or repeated.
+2. The trigger is exactly at the drive's pre-trigger count, with samples before and after it.
+3. Every amp value that I read is exactly sample × full scale ÷ 32768, and is never rounded.
+4. No sample is larger in size than the peak that I'm shown, and none reaches it before its time.
+5. A rejected upload stores nothing. An accepted one is never lost, changed or listed twice.
+6. Only a drive's own, current key can add a trip to it, and only a signed-in person can read one.
