@@ -2,7 +2,8 @@
 import error
 import server/http { Request, Response, Staff }
 import server/verbs { Verbs }
-import ./state { database, Drive, DriveName, PreTrigger }
+import ./capture { PreTrigger }
+import ./state { database, Drive, DriveName }
 
 pub fn add_routes(edit router: http.Router<Text>) { router.write("POST /drives", register) }
 

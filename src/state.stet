@@ -1,6 +1,7 @@
 // The stored data, and the rules that every change to it has to pass.
 import server/saved_state { Tx }
 import server/store
+import ./capture { PreTrigger }
 
 pub const admin_role = 1
 
@@ -8,9 +9,6 @@ pub const admin_role = 1
 pub type DriveName = Text
   where 1 <= it.size <= 64 and it.bytes.all(c => c.is_letter() or c.is_digit() or c is '-' | '_'),
     "must be 1 to 64 letters, digits, hyphens or underscores"
-
-// How many samples of a capture come before its trigger.
-pub type PreTrigger = Int where 1 <= it <= 262_142
 
 pub data Drive { pre_trigger: PreTrigger }
 

@@ -1,0 +1,135 @@
+// A capture as a drive sends it, and as it's kept once it's been unwound into time order.
+import json { Json }
+import ./amps { FullScale }
+
+pub const max_samples = 262_144
+pub const max_phases = 6
+
+// How many samples of a capture come before its trigger. At least one has to come after it, too.
+pub type PreTrigger = Int where 1 <= it <= max_samples - 2
+
+pub type Nanoseconds = Int where 1 <= it <= 1_000_000_000
+
+// A name becomes part of a column's heading in the CSV download.
+pub type PhaseName = Text
+  where 1 <= it.size <= 16 and it.bytes.all(c => c.is_letter() or c.is_digit()),
+    "must be 1 to 16 letters or digits"
+
+pub data Phase { name: PhaseName, samples: List<i16> }
+
+// The file that a drive uploads. Each phase's samples are in the order of the circular buffer, and
+// `write_index` is where the drive would have written next, so it holds the oldest sample.
+pub data CaptureFile {
+  tripped_at: Moment,
+  sample_period_ns: Nanoseconds,
+  full_scale_amps: FullScale,
+  write_index: Int,
+  trigger_index: Int,
+  phases: List<Phase>,
+}
+
+pub CaptureFile is Json
+
+// Each phase's samples are in time order, and the trigger is at position `pre_trigger`.
+pub type Capture {
+  pub readonly sample_period_ns: Nanoseconds,
+  pub readonly full_scale: FullScale,
+  pub readonly pre_trigger: PreTrigger,
+  pub readonly length: Size,
+  pub readonly phases: List<Phase>,
+}
+  claim 1 <= @phases.size <= max_phases
+  claim every phase in @phases { phase.samples.size == @length }
+  claim @pre_trigger < @length - 1 and @length <= max_samples
+
+// Why a file can't be unwound.
+pub type Flaw =
+  | phase_count
+  | repeated_name
+  | uneven_phases
+  | too_long
+  | index_outside_buffer
+  | trigger_misplaced(position: Int, pre_trigger: Int)
+  | nothing_after_trigger
+
+pub fn unwind(file: CaptureFile, pre_trigger: PreTrigger) -> Capture {
+  claim succeeds == is_sound(file, pre_trigger)
+  claim if succeeds {
+    result.phases.size == file.phases.size and every at, phase in result.phases {
+      phase.name == file.phases[at].name
+        and is_rotation(phase.samples, file.phases[at].samples, file.write_index)
+    }
+  }
+
+  // The sample that's shown as the trigger is the one that the drive tripped on.
+  claim if succeeds {
+    result.pre_trigger == pre_trigger and every at, phase in result.phases {
+      phase.samples[pre_trigger] == file.phases[at].samples[file.trigger_index]
+    }
+  }
+
+  claim if succeeds {
+    result.full_scale == file.full_scale_amps and result.sample_period_ns == file.sample_period_ns
+  }
+
+  length = buffer_length(file.phases)
+  if not (0 <= file.write_index < length and 0 <= file.trigger_index < length) {
+    fail Flaw.index_outside_buffer
+  }
+
+  ahead = file.trigger_index - file.write_index
+  position = if ahead < 0 { ahead + length } else { ahead }
+  if position != pre_trigger { fail Flaw.trigger_misplaced(position, pre_trigger) }
+  if position == length - 1 { fail Flaw.nothing_after_trigger }
+
+  Capture {
+    sample_period_ns: file.sample_period_ns,
+    full_scale: file.full_scale_amps,
+    pre_trigger,
+    length,
+    phases: file.phases.map(phase => {
+      Phase { name: phase.name, samples: rotated(phase.samples, file.write_index) }
+    }),
+  }
+}
+
+// Returns the length that all of the phases' buffers have.
+fn buffer_length(phases: [Phase]) -> Size {
+  if not 1 <= phases.size <= max_phases { fail Flaw.phase_count }
+  if phases.any(phase => phases.count(other => other.name == phase.name) > 1) {
+    fail Flaw.repeated_name
+  }
+
+  length = phases[0].samples.size
+  if phases.any(phase => phase.samples.size != length) { fail Flaw.uneven_phases }
+  if length > max_samples { fail Flaw.too_long }
+  length
+}
+
+fn rotated(buffer: [i16], write_index: Int) -> List<i16> {
+  require 0 <= write_index < buffer.size
+  claim is_rotation(result, buffer, write_index)
+
+  var samples = copy buffer[write_index..]
+  samples.extend(buffer[..write_index])
+  samples
+}
+
+spec fn is_rotation(samples: [i16], buffer: [i16], write_index: Int) -> Bool {
+  samples.size == buffer.size and every i in 0..buffer.size {
+    samples[i] == buffer[(write_index + i).floor_mod(buffer.size)]
+  }
+}
+
+// The files that have to be accepted.
+spec fn is_sound(file: CaptureFile, pre_trigger: Int) -> Bool {
+  first = file.phases.first() else return false
+  length = first.samples.size
+  file.phases.size <= 6
+    and pre_trigger + 2 <= length <= 262_144
+    and (every phase in file.phases {
+      phase.samples.size == length and file.phases.count(other => other.name == phase.name) <= 1
+    })
+    and 0 <= file.write_index < length
+    and file.trigger_index == (file.write_index + pre_trigger).floor_mod(length)
+}
