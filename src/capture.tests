@@ -1,13 +1,4 @@
-fn file_of(buffers: [List<i16>], write_index: Int, trigger_index: Int) -> CaptureFile {
-  CaptureFile {
-    tripped_at: Moment.epoch(),
-    sample_period_ns: 62_500,
-    full_scale_amps: 50,
-    write_index,
-    trigger_index,
-    phases: List.filled_by(buffers.size, at => Phase { name: "L{at}", samples: buffers[at] }),
-  }
-}
+import ./examples { file_of }
 
 test "each phase starts at the write index, and wraps around" {
   capture = unwind(file_of([[3, 4, 5, 1, 2], [30, 40, 50, 10, 20]], 3, 0), 2)

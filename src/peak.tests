@@ -1,0 +1,16 @@
+import ./examples { capture_of }
+
+expect of_samples([1, -7, 3]) == Peak { magnitude: 7, position: 1 }
+expect of_samples([0, 0, 0]) == Peak { magnitude: 0, position: 0 }
+expect of_samples([1, -5, 5, -5]) == Peak { magnitude: 5, position: 1 }
+expect of_samples([32_767, -32_768]) == Peak { magnitude: 32_768, position: 1 }
+
+test "a capture's peak can be in any phase" {
+  expect of_capture(capture_of([[5, 0, 0], [0, 0, -6]])) == Peak { magnitude: 6, position: 2 }
+  expect of_capture(capture_of([[0, 0, 6], [5, 0, 0]])) == Peak { magnitude: 6, position: 2 }
+}
+
+test "a tie between phases goes to the earlier sample" {
+  expect of_capture(capture_of([[0, 0, 9], [0, -9, 0]])) == Peak { magnitude: 9, position: 1 }
+  expect of_capture(capture_of([[0, -9, 0], [0, 0, 9]])) == Peak { magnitude: 9, position: 1 }
+}
