@@ -1,14 +1,22 @@
-// Signing in. Nobody signs up by themselves: the first admin comes from the server's settings.
-import server/http { Anyone, NoLimit, Request, Response }
+// Signing in and out. Nobody signs up by themselves: the first admin comes from the server's
+// settings.
+import server/http { Anyone, NoLimit, Request, Response, SignedIn }
 import server/members
 import server/verbs { Verbs }
+import ./layout
 import ./state { database }
 
 pub fn add_routes(edit router: http.Router<Text>) {
+  router.read("GET /login", (_: Anyone) => layout.sign_in_page(200, "Please sign in."))
+  router.write("POST /logout", log_out)
   router.with(members.slow, group => group.write("POST /login", log_in))
 }
 
 // server/members limits the guesses itself.
 fn log_in(_: Anyone<NoLimit>, request: Request) -> Response {
   members.log_in(request, members.login_in(request, "name"), database, (_, _) => http.redirect("/"))
+}
+
+fn log_out(caller: SignedIn<Text>, request: Request) -> Response {
+  members.log_out(request, caller, database, http.redirect("/login"))
 }

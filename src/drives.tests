@@ -29,3 +29,14 @@ test "a stranger can't register a drive" {
     expect anonymous().post("/drives", "name=pump&pre_trigger=2", :form).status() == 401
   })
 }
+
+test "the page shows each drive's latest setting" {
+  with_server(() => {
+    admin = log_in("admin")
+    _ = admin.post("/drives", "name=pump&pre_trigger=200", :form)
+    expect admin.get("/drives").body.contains(`value="200"`)
+    expect admin.post("/drives/pump/pre-trigger", "pre_trigger=300", :form).status() == 303
+    expect admin.get("/drives").body.contains(`value="300"`)
+    expect admin.post("/drives/fan/pre-trigger", "pre_trigger=300", :form).status() == 404
+  })
+}

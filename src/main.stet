@@ -9,13 +9,16 @@ import server/config
 import server/http
 import server/members
 import server/saved_state
+import server/verbs { Verbs }
 import ./accounts
 import ./drives
+import ./layout
 import ./state { admin_role, database }
 
 fn add_routes(edit router: http.Router<Text>) {
   accounts.add_routes(edit router)
   drives.add_routes(edit router)
+  router.read("GET /", (_: http.Anyone) => http.redirect("/drives"))
   router.health("/healthz", () => true)
 }
 
@@ -40,7 +43,7 @@ fn main() {
         port,
         http_config,
         sign_in,
-        http.coded_errors,
+        layout.error_page,
         add_routes,
         store: database.upkeep(),
       )

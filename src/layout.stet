@@ -1,0 +1,58 @@
+// What every page has around its content, and the pages for signing in and for errors.
+import error
+import markup
+import server/http { Request, Response }
+import server/page
+
+const style: Html = embed "style.html"
+
+fn head(title: Str) -> Html {
+  """
+    <!doctype html><html lang="en"><meta charset="utf-8">
+    <meta name="viewport" content="width=device-width, initial-scale=1">
+    <title>{title} · Trip snapshots</title>{style}
+    """
+}
+
+// A signed-in page, as far as its heading. A streamed page sends this first, and `closing` last.
+pub fn opening(title: Str) -> Html {
+  """
+    {head(title)}
+    <nav>
+      <a href="/drives">Drives</a>
+      <form method="post" action="/logout"><button>Sign out</button></form>
+    </nav>
+    <main><h1>{title}</h1>
+    """
+}
+
+pub const closing: Html = "</main>"
+
+pub fn respond(title: Str, content: Html, status: u16 = 200) -> Response {
+  page.html(status, "{opening(title)}{content}{closing}")
+}
+
+pub fn sign_in_page(status: u16, message: Str) -> Response {
+  page.html(status, """
+    {head("Sign in")}
+    <main><h1>Trip snapshots</h1><p>{message}</p>
+    <form method="post" action="/login">
+      <label>Name <input name="name" autocomplete="username" required autofocus></label>
+      <label>Password
+        <input name="password" type="password" autocomplete="current-password" required></label>
+      <button>Sign in</button>
+    </form></main>
+    """)
+}
+
+pub fn error_page(request: Request, failure: error.Error) -> Response {
+  if failure.status == 401 {
+    is_login = request.path == "/login"
+    return sign_in_page(
+      401,
+      if is_login { "The name or password is wrong." } else { "Please sign in." },
+    )
+  }
+
+  respond("That didn't work", "<p>{failure.public_message()}</p>", failure.status)
+}
