@@ -23,7 +23,7 @@ fn list(caller: SignedIn<Text>, request: Request) -> Response {
     """
       {form}
       <table>
-      <thead><tr><th>Drive</th><th>Samples before the trigger</th></tr></thead>
+      <thead><tr><th>Drive</th><th>Samples before the trigger</th><th></th></tr></thead>
       <tbody>{rows}</tbody>
       </table>
       """,
@@ -40,7 +40,8 @@ const registration_form: Html = """
 
 fn row(name: DriveName, drive: Drive, is_admin: Bool) -> Html {
   pre_trigger: Html = if is_admin { pre_trigger_form(name, drive) } else { "{drive.pre_trigger}" }
-  "<tr><td>{name}</td><td>{pre_trigger}</td></tr>"
+  key: Html = if is_admin { "<a href='/drives/{name}/key'>Upload key</a>" } else { "" }
+  "<tr><td>{name}</td><td>{pre_trigger}</td><td>{key}</td></tr>"
 }
 
 fn pre_trigger_form(name: DriveName, drive: Drive) -> Html {

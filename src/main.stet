@@ -11,6 +11,7 @@ import server/members
 import server/saved_state
 import server/verbs { Verbs }
 import ./accounts
+import ./drive_keys
 import ./drives
 import ./layout
 import ./state { admin_role, database }
@@ -18,6 +19,7 @@ import ./state { admin_role, database }
 fn add_routes(edit router: http.Router<Text>) {
   accounts.add_routes(edit router)
   drives.add_routes(edit router)
+  drive_keys.add_routes(edit router)
   router.read("GET /", (_: http.Anyone) => http.redirect("/drives"))
   router.health("/healthz", () => true)
 }

@@ -10,3 +10,21 @@ pub fn log_in(name: Str) -> TestClient {
   as_user(name)
     .with_login(anonymous().post("/login", "name={name}&password={name}+password", :form))
 }
+
+// Issues a new key, and returns a client that sends it as the drive would.
+pub fn issue_key(admin: TestClient, name: Str) -> TestClient {
+  shown = admin.post("/drives/{name}/key", "password=admin+password", :form)
+  as_user(name).with_header("authorization", "Bearer {between(shown.body, `id="key">`, "<")}")
+}
+
+// Registers a drive whose captures have two samples before the trigger.
+pub fn add_drive(admin: TestClient, name: Str) -> TestClient {
+  expect admin.post("/drives", "name={name}&pre_trigger=2", :form).status() == 303
+  issue_key(admin, name)
+}
+
+// The text after the first `opening`, up to the next `closing`.
+pub fn between(text: Str, opening: Str, closing: Str) -> Text {
+  rest = text.cut_text(opening).1 else panic("the text is missing")
+  rest.cut_text(closing).0
+}
