@@ -1,5 +1,6 @@
 // A capture as a drive sends it, and as it's kept once it's been unwound into time order.
 import json { Json }
+import server/store
 import ./amps { FullScale }
 
 pub const max_samples = 262_144
@@ -41,6 +42,8 @@ pub type Capture {
   claim 1 <= @phases.size <= max_phases
   claim every phase in @phases { phase.samples.size == @length }
   claim @pre_trigger < @length - 1 and @length <= max_samples
+
+pub Capture is store.Row
 
 // Why a file can't be unwound.
 pub type Flaw =

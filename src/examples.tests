@@ -15,3 +15,14 @@ pub fn file_of(buffers: [List<i16>], write_index: Int, trigger_index: Int) -> Ca
 
 // A capture with these samples in time order, whose trigger is the second of them.
 pub fn capture_of(phases: [List<i16>]) -> Capture { capture.unwind(file_of(phases, 0, 1), 1) }
+
+// A file for a drive whose pre-trigger count is 2. Its trigger is at index 0, and it unwinds to:
+//
+//     U:     0    1  16384  -32768  32767
+//     V: -8192    0   8192       2     -1
+pub const example_file = `{"tripped_at":"2027-02-03T04:05:06Z","sample_period_ns":62500,`
+  + `"full_scale_amps":50,"write_index":3,"trigger_index":0,"phases":[`
+  + `{"name":"U","samples":[16384,-32768,32767,0,1]},{"name":"V","samples":[8192,2,-1,-8192,0]}]}`
+
+// The same capture, from a trip at another time.
+pub fn example_at(time: Str) -> Text { example_file.replace("2027-02-03T04:05:06Z", time) }

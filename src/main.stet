@@ -2,30 +2,46 @@
 // to maintenance engineers. NOTES.md lists the rules that must always hold.
 
 import cores
+import error
 import settings
 import system
+import server/attachments
 import server/auth
 import server/config
 import server/http
 import server/members
 import server/saved_state
+import server/saved_state_disk
 import server/verbs { Verbs }
 import ./accounts
 import ./drive_keys
 import ./drives
 import ./layout
 import ./state { admin_role, database }
+import ./uploads
 
 fn add_routes(edit router: http.Router<Text>) {
   accounts.add_routes(edit router)
   drives.add_routes(edit router)
   drive_keys.add_routes(edit router)
+  uploads.add_routes(edit router)
   router.read("GET /", (_: http.Anyone) => http.redirect("/drives"))
   router.health("/healthz", () => true)
 }
 
 fn sign_in(request: http.SignInRequest) -> auth.SignIn<Text> {
   members.identify_caller(request, database.members())
+}
+
+// Drives get JSON, and people get a page.
+fn error_response(request: http.Request, failure: error.Error) -> http.Response {
+  if request.path.starts_with("/api/") { return http.coded_errors(request, failure) }
+  layout.error_page(request, failure)
+}
+
+const store_options = saved_state.Options {
+  members: members.Options { token_transport: :cookie },
+  files: attachments.Options { max_bytes_per_owner: 16 << 30 },  // for each drive
 }
 
 fn main() {
@@ -36,8 +52,7 @@ fn main() {
 
   // Check the settings first, since opening the data may upgrade it, and that can't be undone.
   http_config.validate(host)
-  store_options = saved_state.Options { members: members.Options { token_transport: :cookie } }
-  with saved_state.Store = database.open(store_options) {
+  with saved_state.Store = saved_state_disk.open(database, store_options) {
     members.add_admin_from_env("ADMIN_NAME", "ADMIN_PASSWORD", database, role: admin_role)
     cores.each(config.core_count(port), _ => {
       http.serve(
@@ -45,7 +60,7 @@ fn main() {
         port,
         http_config,
         sign_in,
-        layout.error_page,
+        error_response,
         add_routes,
         store: database.upkeep(),
       )

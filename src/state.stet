@@ -1,7 +1,11 @@
 // The stored data, and the rules that every change to it has to pass.
+import server/api_keys
+import server/attachments
 import server/saved_state { Tx }
 import server/store
-import ./capture { PreTrigger }
+import ./amps { FullScale }
+import ./capture { Capture, PreTrigger }
+import ./peak { Magnitude }
 
 pub const admin_role = 1
 
@@ -12,19 +16,62 @@ pub type DriveName = Text
 
 pub data Drive { pre_trigger: PreTrigger }
 
-pub type State { pub drives: store.Table<DriveName, Drive> = store.Table() }
+// What a list shows of a trip, and the file as it was uploaded. `tripped_at` is by the drive's
+// clock.
+pub data Trip {
+  drive: DriveName,
+  tripped_at: Moment,
+  received_at: Moment,
+  length: Size,
+  full_scale: FullScale,
+  peak: Magnitude,
+  file: attachments.File,
+}
+
+pub data TripIndexes { drive_and_hash: store.Index<(Text, Text)> }
+
+pub TripIndexes is store.Indexes<Text, Trip> {
+  fn add_keys(edit self, _id: Text, trip: Trip) {
+    @drive_and_hash.add_unique((trip.drive, trip.file.sha256))
+  }
+}
+
+// A trip and its capture have the same id. Captures can be megabytes each, so they stay on disk.
+pub type State {
+  pub drives: store.Table<DriveName, Drive> = store.Table(),
+  pub trips: store.Table<Text, Trip, store.InMemory, TripIndexes> = store.Table(),
+  pub captures: store.Table<Text, Capture, store.OnDisk> = store.Table(),
+}
+
 pub State is store.Tables
 
 pub const database = saved_state.Database<State>.new()
 
 pub State is saved_state.Stored {
   keeps_members = true
+  keeps_files = true
 
   fn rules(before: State, after: State, edit tx: Tx) {
     // A new table won't compile until it's listed here.
-    State { drives } = after
+    State { drives, trips, captures } = after
 
     by_admin = drives.all_changes(before.drives, (_, _, _) => tx.role >= admin_role)
     tx.guard_rule("only an admin changes a drive", by_admin)
+
+    by_own_key = trips.all_new_values(before.trips, trip => trip.drive, name => has_key(tx, name))
+    tx.guard_rule("a trip is added with its own drive's key", by_own_key)
+
+    is_fixed = trips.all_old_rows(before.trips, _ => false)
+      and captures.all_old_rows(before.captures, _ => false)
+    tx.guard_rule("a stored trip never changes", is_fixed)
+
+    is_paired = trips.all_changes(before.trips, (id, _, _) => captures.has(id))
+      and captures.all_changes(before.captures, (id, _, _) => trips.has(id))
+    tx.guard_rule("a trip and its capture are stored together", is_paired)
   }
+}
+
+// Whether the change's caller signed in with this drive's key.
+fn has_key(tx: Tx, drive: Str) -> Bool {
+  api_keys.list(tx.members, :team(drive)).any(key => tx.caller_id == "key:{key.id}")
 }

@@ -1,0 +1,97 @@
+// The route that drives upload their captures to.
+import error
+import json { Json }
+import streams
+import server/api_keys
+import server/attachments
+import server/http { Request, Response, SignedIn }
+import server/saved_state { Tx }
+import server/verbs { Verbs }
+import ./capture { CaptureFile, Flaw, max_phases, max_samples }
+import ./peak
+import ./state { database, DriveName, State, Trip }
+
+// This leaves ten bytes for each sample of the largest capture.
+const max_file_bytes = 16 << 20
+
+pub fn add_routes(edit router: http.Router<Text>) {
+  options = http.Options {
+    caller_kinds: ["team_key"],
+    max_body: max_file_bytes,
+    cpu: 2s,
+    ignores_unknown_names: true,
+  }
+
+  router.with(options, group => group.write("POST /api/trips", upload))
+}
+
+data Receipt is Json { id: Text }
+
+fn upload(caller: SignedIn<Text>, body: http.Body, file: CaptureFile) -> Response {
+  team = api_keys.team_of(database.members(), caller) else fail error.new(401, code: "key_revoked")
+  drive = DriveName.of(team) else panic("keys are only issued for drives")
+
+  // If the change fails, or doesn't put the raw file in a row, the library deletes that file.
+  var sent: Size = 0
+  attachments.create(
+    caller,
+    owner: drive,
+    database.upload_folder(),
+    max_file_bytes,
+    () => streams.next_from(body.bytes, edit sent),
+    database,
+    (state, tx, raw) => add_trip(edit state, edit tx, drive, file, raw),
+  )
+}
+
+fn add_trip(
+  edit state: State,
+  edit tx: Tx,
+  drive: DriveName,
+  file: CaptureFile,
+  raw: attachments.File,
+) -> Response {
+  // A drive that got no reply sends the same file again. This comes before the file is checked,
+  // since the drive's setting may have changed meanwhile.
+  if state.trips.find(it => it.drive_and_hash, (drive, raw.sha256)) is some((id, _)) {
+    return http.json_of(200, Receipt { id })
+  }
+
+  settings = state.drives.get(drive) else panic("a drive is never removed")
+  unwound = capture.unwind(file, settings.pre_trigger) catch flaw { fail refusal(flaw) }
+  id = tx.new_id()
+  trip = Trip {
+    drive,
+    tripped_at: file.tripped_at,
+    received_at: tx.now,
+    length: unwound.length,
+    full_scale: unwound.full_scale,
+    peak: peak.of_capture(unwound).magnitude,
+    file: raw,
+  }
+
+  state.trips.insert(id, trip)
+  state.captures.insert(id, unwound)
+  http.json_of(201, Receipt { id })
+}
+
+fn refusal(flaw: Flaw) -> error.Error {
+  match flaw {
+    :phase_count => error.bad_request("a capture has 1 to {max_phases} phases", code: "phase_count")
+    :repeated_name => error.bad_request("two phases have the same name", code: "repeated_name")
+    :uneven_phases => error.bad_request("the phases differ in length", code: "uneven_phases")
+    :too_long => error.bad_request("a phase has at most {max_samples} samples", code: "too_long")
+    :index_outside_buffer => error.bad_request(
+      "write_index and trigger_index have to be inside the buffer",
+      code: "index_outside_buffer",
+    )
+    :trigger_misplaced(position, pre_trigger) => error.bad_request(
+      "the trigger unwinds to position {position}, but the drive's pre-trigger count is {pre_trigger}",
+      code: "trigger_misplaced",
+    )
+    :nothing_after_trigger => error.bad_request(
+      "the capture has no sample after its trigger",
+      code: "nothing_after_trigger",
+    )
+  }
+}

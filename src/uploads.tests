@@ -1,0 +1,84 @@
+import tasks
+import server/scenarios { anonymous, count_files_containing }
+import ./examples { example_at, example_file }
+import ./scenes { add_drive, issue_key, log_in, with_server }
+
+with scenarios
+
+// Only the raw file has this in it.
+const marker = "write_index"
+
+test "a file that's sent again is the same trip, unless another drive sends it" {
+  with_server(() => {
+    admin = log_in("admin")
+    (pump, fan) = (add_drive(admin, "pump"), add_drive(admin, "fan"))
+    first = pump.post("/api/trips", example_file)
+    expect first.status() == 201
+
+    _ = admin.post("/drives/pump/pre-trigger", "pre_trigger=1", :form)
+    again = pump.post("/api/trips", example_file)
+    expect again.status() == 200 and again.text_at("id") == first.text_at("id")
+    expect count_files_containing(marker) == 1
+
+    expect fan.post("/api/trips", example_file).status() == 201
+    expect count_files_containing(marker) == 2
+  })
+}
+
+// Each has a part of the example, what replaces it, and a word that the refusal has to have.
+const spoilers: List<(Text, Text, Text)> = [
+  (`"write_index":3`, `"write_index":5`, "index_outside_buffer"),
+  (`"trigger_index":0`, `"trigger_index":-1`, "index_outside_buffer"),
+  (`"trigger_index":0`, `"trigger_index":1`, "position 3, but the drive's pre-trigger count is 2"),
+  (`"trigger_index":0,`, "", "trigger_index"),
+  ("32767", "32768", "samples"),
+  ("-32768", "-32769", "samples"),
+  ("16384", "0.5", "samples"),
+  ("16384", "16384,7", "uneven_phases"),
+  (`"V"`, `"U"`, "repeated_name"),
+  (`"V"`, `"=V"`, "name"),
+  (":50,", ":0,", "full_scale_amps"),
+  (":50,", ":-50,", "full_scale_amps"),
+  (":50,", ":50.0000000001,", "full_scale_amps"),
+  ("62500", "0", "sample_period_ns"),
+  ("02-03", "02-30", "tripped_at"),
+  ("]}]}", "]}", "error"),
+]
+
+test "a rejected upload stores nothing" {
+  with_server(() => {
+    pump = add_drive(log_in("admin"), "pump")
+    for (part, replacement, word) in spoilers {
+      reply = pump.post("/api/trips", example_file.replace(part, replacement))
+      expect reply.status() == 400 and reply.contains(word)
+      expect count_files_containing(marker) == 0
+    }
+  })
+}
+
+test "only a drive's current key can upload" {
+  with_server(() => {
+    admin = log_in("admin")
+    replaced = add_drive(admin, "pump")
+    current = issue_key(admin, "pump")
+    forged = anonymous().with_header("authorization", "Bearer drive_{"a".repeat(43)}")
+    for client in [replaced, forged, anonymous(), admin] {
+      expect client.post("/api/trips", example_file).status() == 401
+    }
+
+    expect current.post("/api/trips", example_file).status() == 201
+    _ = admin.post("/drives/pump/key/revoke", "", :form)
+    expect current.post("/api/trips", example_at("2027-02-04T00:00:00Z")).status() == 401
+    expect count_files_containing(marker) == 1
+  })
+}
+
+test "a file that's sent twice at once is stored once" {
+  with_server(() => {
+    pump = add_drive(log_in("admin"), "pump")
+    replies =
+      simulate(only: [], () => tasks.map_index(2, _ => pump.post("/api/trips", example_file)))
+    expect replies.map(reply => reply.status()).sorted() == [200, 201]
+    expect count_files_containing(marker) == 1
+  })
+}
