@@ -41,7 +41,7 @@ const registration_form: Html = """
 fn row(name: DriveName, drive: Drive, is_admin: Bool) -> Html {
   pre_trigger: Html = if is_admin { pre_trigger_form(name, drive) } else { "{drive.pre_trigger}" }
   key: Html = if is_admin { "<a href='/drives/{name}/key'>Upload key</a>" } else { "" }
-  "<tr><td>{name}</td><td>{pre_trigger}</td><td>{key}</td></tr>"
+  "<tr><td><a href='/trips?drive={name}'>{name}</a></td><td>{pre_trigger}</td><td>{key}</td></tr>"
 }
 
 fn pre_trigger_form(name: DriveName, drive: Drive) -> Html {

@@ -19,6 +19,7 @@ pub fn opening(title: Str) -> Html {
   """
     {head(title)}
     <nav>
+      <a href="/trips">Trips</a>
       <a href="/drives">Drives</a>
       <form method="post" action="/logout"><button>Sign out</button></form>
     </nav>

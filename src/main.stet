@@ -18,6 +18,7 @@ import ./drive_keys
 import ./drives
 import ./layout
 import ./state { admin_role, database }
+import ./trip_list
 import ./uploads
 
 fn add_routes(edit router: http.Router<Text>) {
@@ -25,7 +26,8 @@ fn add_routes(edit router: http.Router<Text>) {
   drives.add_routes(edit router)
   drive_keys.add_routes(edit router)
   uploads.add_routes(edit router)
-  router.read("GET /", (_: http.Anyone) => http.redirect("/drives"))
+  trip_list.add_routes(edit router)
+  router.read("GET /", (_: http.Anyone) => http.redirect("/trips"))
   router.health("/healthz", () => true)
 }
 

@@ -28,3 +28,17 @@ pub fn between(text: Str, opening: Str, closing: Str) -> Text {
   rest = text.cut_text(opening).1 else panic("the text is missing")
   rest.cut_text(closing).0
 }
+
+// Uploads a file that has to be accepted, and returns its trip's id.
+pub fn upload(drive: TestClient, file: Str) -> Text {
+  reply = drive.post("/api/trips", file)
+  expect reply.status() == 201
+  reply.text_at("id")
+}
+
+// The ids of the trips that the list shows for this query string, in order.
+pub fn listed(client: TestClient, query: Str) -> List<Text> {
+  reply = client.get("/trips?{query}")
+  expect reply.status() == 200 and reply.body.ends_with("</main>")
+  reply.body.split_text(`href="/trips/`).list()[1..].map(rest => copy rest.cut('"').0)
+}

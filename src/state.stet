@@ -1,4 +1,5 @@
 // The stored data, and the rules that every change to it has to pass.
+import time
 import server/api_keys
 import server/attachments
 import server/saved_state { Tx }
@@ -28,11 +29,20 @@ pub data Trip {
   file: attachments.File,
 }
 
-pub data TripIndexes { drive_and_hash: store.Index<(Text, Text)> }
+// Each trip is indexed under this as well as under its drive, which can't have an empty name.
+pub const every_drive = ""
+
+pub data TripIndexes {
+  drive_and_hash: store.Index<(Text, Text)>,
+  drive_and_time: store.Index<(Text, time.Date, Moment)>,
+}
 
 pub TripIndexes is store.Indexes<Text, Trip> {
   fn add_keys(edit self, _id: Text, trip: Trip) {
     @drive_and_hash.add_unique((trip.drive, trip.file.sha256))
+    date = time.date(trip.tripped_at)
+    @drive_and_time.add((trip.drive, date, trip.tripped_at))
+    @drive_and_time.add((every_drive, date, trip.tripped_at))
   }
 }
 

@@ -1,7 +1,7 @@
 import tasks
 import server/scenarios { anonymous, count_files_containing }
 import ./examples { example_at, example_file }
-import ./scenes { add_drive, issue_key, log_in, with_server }
+import ./scenes { add_drive, issue_key, listed, log_in, with_server }
 
 with scenarios
 
@@ -47,11 +47,12 @@ const spoilers: List<(Text, Text, Text)> = [
 
 test "a rejected upload stores nothing" {
   with_server(() => {
-    pump = add_drive(log_in("admin"), "pump")
+    admin = log_in("admin")
+    pump = add_drive(admin, "pump")
     for (part, replacement, word) in spoilers {
       reply = pump.post("/api/trips", example_file.replace(part, replacement))
       expect reply.status() == 400 and reply.contains(word)
-      expect count_files_containing(marker) == 0
+      expect listed(admin, "").is_empty() and count_files_containing(marker) == 0
     }
   })
 }
@@ -75,10 +76,11 @@ test "only a drive's current key can upload" {
 
 test "a file that's sent twice at once is stored once" {
   with_server(() => {
-    pump = add_drive(log_in("admin"), "pump")
+    admin = log_in("admin")
+    pump = add_drive(admin, "pump")
     replies =
       simulate(only: [], () => tasks.map_index(2, _ => pump.post("/api/trips", example_file)))
     expect replies.map(reply => reply.status()).sorted() == [200, 201]
-    expect count_files_containing(marker) == 1
+    expect listed(admin, "").size == 1 and count_files_containing(marker) == 1
   })
 }

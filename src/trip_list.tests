@@ -1,0 +1,58 @@
+import server/scenarios
+import ./examples { example_at, example_file }
+import ./scenes { add_drive, listed, log_in, upload, with_server }
+
+with scenarios
+
+test "trips are listed newest first, by drive and by whole days in UTC" {
+  with_server(() => {
+    admin = log_in("admin")
+    (pump, pump2) = (add_drive(admin, "pump"), add_drive(admin, "pump2"))
+    last = upload(pump, example_at("2027-02-04T00:00:00Z"))
+    first = upload(pump, example_at("2027-02-03T00:59:59.999+01:00"))
+    evening = upload(pump, example_at("2027-02-03T23:59:59.999Z"))
+    midnight = upload(pump2, example_at("2027-02-03T00:00:00Z"))
+
+    expect listed(admin, "drive=&from=&to=") == [last, evening, midnight, first]
+    expect listed(admin, "drive=pump") == [last, evening, first]
+    expect listed(admin, "from=2027-02-03&to=2027-02-03") == [evening, midnight]
+    expect listed(admin, "drive=pump&from=2027-02-03") == [last, evening]
+    expect listed(admin, "drive=pump&to=2027-02-03") == [evening, first]
+    expect listed(admin, "drive=pump2&to=2027-02-02").is_empty()
+    expect listed(admin, "from=2027-02-04&to=2027-02-03").is_empty()
+
+    expect admin.get("/trips?drive=fan").status() == 404
+    expect admin.get("/trips?from=yesterday").status() == 400
+  })
+}
+
+test "a row has the trip's time, drive and peak, and the form keeps its filter" {
+  with_server(() => {
+    admin = log_in("admin")
+    _ = upload(add_drive(admin, "pump"), example_file)
+    body = admin.get("/trips?drive=pump&from=2027-01-01").body
+    expect body.contains("2027-02-03T04:05:06.000Z</a></td><td>pump</td>\n<td>5</td><td>50</td>")
+    expect body.contains(`<option selected="">pump</option>`)
+      and body.contains(`value="2027-01-01"`)
+  })
+}
+
+test "a drive whose clock is far off still has its trips listed" {
+  with_server(() => {
+    admin = log_in("admin")
+    pump = add_drive(admin, "pump")
+    times = ["9999-12-31T23:59:59.999Z", "1970-01-01T00:00:00Z", "0000-01-01T00:00:00Z"]
+    ids = times.map(time => upload(pump, example_at(time)))
+    expect listed(admin, "") == ids
+    expect listed(admin, "from=0000-01-01&to=9999-12-31") == ids
+  })
+}
+
+test "a list that takes several reads has each trip once, even if they all have the same time" {
+  with_server(() => {
+    admin = log_in("admin")
+    pump = add_drive(admin, "pump")
+    ids = List.filled_by(rows_per_read + 1, n => upload(pump, example_file.replace("16384", "{n}")))
+    expect listed(admin, "drive=pump&from=2027-02-03") == ids.reversed()
+  })
+}
