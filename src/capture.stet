@@ -45,6 +45,21 @@ pub type Capture {
 
 pub Capture is store.Row
 
+pub type Milliseconds = Decimal(6)
+
+// The time of a position, measured from the trigger. It's negative before the trigger.
+pub fn Capture.offset(self, position: Size) -> Milliseconds {
+  require position < @length
+  claim result.units == (position - @pre_trigger) * @sample_period_ns
+  claim (result < 0) == (position < @pre_trigger) and (result == 0) == (position == @pre_trigger)
+
+  Milliseconds.units((position - @pre_trigger) * @sample_period_ns)
+}
+
+pub fn Capture.offset_text(self, position: Size) -> Text {
+  @offset(position).text().without_trailing_zeros()
+}
+
 // Why a file can't be unwound.
 pub type Flaw =
   | phase_count

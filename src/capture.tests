@@ -37,3 +37,8 @@ test "two phases can't share a name" {
   file.phases[1].name = file.phases[0].name
   expect unwind(file, 1) fails :repeated_name
 }
+
+test "times are exact milliseconds from the trigger" {
+  capture = unwind(file_of([[1, 2, 3, 4]], 0, 2), 2)
+  expect List.filled_by(4, at => capture.offset_text(at)) == ["-0.125", "-0.0625", "0", "0.0625"]
+}

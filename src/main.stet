@@ -19,6 +19,7 @@ import ./drives
 import ./layout
 import ./state { admin_role, database }
 import ./trip_list
+import ./trip_page
 import ./uploads
 
 fn add_routes(edit router: http.Router<Text>) {
@@ -27,6 +28,7 @@ fn add_routes(edit router: http.Router<Text>) {
   drive_keys.add_routes(edit router)
   uploads.add_routes(edit router)
   trip_list.add_routes(edit router)
+  trip_page.add_routes(edit router)
   router.read("GET /", (_: http.Anyone) => http.redirect("/trips"))
   router.health("/healthz", () => true)
 }

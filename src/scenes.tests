@@ -42,3 +42,11 @@ pub fn listed(client: TestClient, query: Str) -> List<Text> {
   expect reply.status() == 200 and reply.body.ends_with("</main>")
   reply.body.split_text(`href="/trips/`).list()[1..].map(rest => copy rest.cut('"').0)
 }
+
+// The body of a page's table, as a line for each row, with commas between its cells.
+pub fn table_rows(body: Str) -> List<Text> {
+  rows = between(body, "<tbody>", "</tbody>").split_text("<tr").list()[1..].map(row => copy row)
+  rows.map(
+    row => row.split_text("<td>").list()[1..].map(cell => cell.cut_text("</td>").0).join(",")
+  )
+}

@@ -1,4 +1,5 @@
 // The stored data, and the rules that every change to it has to pass.
+import error
 import time
 import server/api_keys
 import server/attachments
@@ -54,6 +55,12 @@ pub type State {
 }
 
 pub State is store.Tables
+
+// Fails with 404 if there's no such trip.
+pub fn State.trip_with_capture(self, id: Str) -> (Trip, Capture) {
+  trip = error.found(@trips.get(id))
+  (trip, @captures.get(id) else panic("a trip and its capture are stored together"))
+}
 
 pub const database = saved_state.Database<State>.new()
 

@@ -12,5 +12,11 @@ input, select, button { font: inherit; padding: .2em .5em }
 table { border-collapse: collapse; font-variant-numeric: tabular-nums }
 th, td { padding: .25em 1.5em .25em .4em; text-align: left; border-bottom: 1px solid #dde2e8 }
 thead th { position: sticky; top: 0; background: #eef1f5 }
+tr.trigger { background: #fff1c2; font-weight: 600 }
+tr[id] { scroll-margin-top: 40vh }
+tr:target { outline: 2px solid #0b5cad }
+dl { display: grid; grid-template-columns: max-content auto; gap: .2em 1.5em }
+dt { color: #566372 }
+dd { margin: 0 }
 output { font-family: monospace; overflow-wrap: anywhere }
 </style>
