@@ -4,9 +4,10 @@ import server/http { Request, SignedIn }
 import server/page
 import server/verbs { Verbs }
 import ./amps
-import ./capture { Capture, Phase }
+import ./capture { Capture }
 import ./layout
 import ./peak { Peak }
+import ./sketch
 import ./state { database, Trip }
 
 pub fn add_routes(edit router: http.Router<Text>) { router.stream("GET /trips/:id", send_trip) }
@@ -17,7 +18,7 @@ fn send_trip(_: SignedIn<Text>, edit out: http.Stream, request: Request, id: Str
   page.send_with(edit out, 200, [], fill: to => {
     to.add(layout.opening("Trip of {trip.drive} at {trip.tripped_at}"))
     to.add(summary(trip, unwound))
-    for phase in unwound.phases { to.add(phase_section(unwound, phase)) }
+    for at in 0..unwound.phases.size { to.add(phase_section(unwound, at)) }
     to.add(table_opening(unwound))
     for position in 0..unwound.length { to.add(row(unwound, position)) }
     to.add("</tbody></table>{layout.closing}")
@@ -33,11 +34,17 @@ fn summary(trip: Trip, unwound: Capture) -> Html {
     <dt>Trigger</dt><dd><a href="#at-{unwound.pre_trigger}">Position {unwound.pre_trigger}</a></dd>
     <dt>Received</dt><dd>{trip.received_at}</dd>
     </dl>
+    <p>In a sketch, the dashed line is the trigger and the dot is the peak.</p>
     """
 }
 
-fn phase_section(unwound: Capture, phase: Phase) -> Html {
-  "<h2>Phase {phase.name}</h2><p>Peak {peak_link(unwound, peak.of_samples(phase.samples))}</p>"
+fn phase_section(unwound: Capture, at: Int) -> Html {
+  phase = unwound.phases[at]
+  """
+    <h2>Phase {phase.name}</h2>
+    <p>Peak {peak_link(unwound, peak.of_samples(phase.samples))}</p>
+    {sketch.draw(unwound, [at])}
+    """
 }
 
 // A peak's current and time, as a link to its row of the table.

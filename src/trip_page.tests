@@ -1,5 +1,5 @@
 import tasks
-import server/scenarios { count_files_containing, power_loss, start }
+import server/scenarios { power_loss, start }
 import ./examples { example_at, example_file }
 import ./scenes { add_drive, between, listed, log_in, table_rows, upload, with_server }
 
@@ -26,6 +26,7 @@ test "a trip's page has its samples in time order, its trigger and its peaks" {
     expect between(body, "Peak current", "</a>").ends_with("#at-3'>50 A at 0.0625 ms")
     expect between(body, "Phase U", "</a>").ends_with("#at-3'>50 A at 0.0625 ms")
     expect between(body, "Phase V", "</a>").ends_with("#at-0'>12.5 A at -0.125 ms")
+    expect body.count("<svg") == 2
     expect admin.get("/trips/unknown").status() == 404
   })
 }

@@ -1,0 +1,78 @@
+// Draws a capture's phases as SVG.
+import markup
+import ./amps
+import ./capture { Capture, max_phases }
+import ./peak
+
+// The plot's size and position, in the SVG's units.
+const plot_width = 1000
+const plot_height = 180
+const plot_left = 6
+const plot_top = 26
+
+// These stay distinct for people who are color-blind.
+const colors: [Str; max_phases] = ["#0072b2", "#d55e00", "#009e73", "#cc79a7", "#e69f00", "#444444"]
+
+// Draws the phases with these indexes. All sketches of a capture have the same axes, which reach
+// from its first sample to its last, and to plus and minus its peak.
+pub fn draw(unwound: Capture, phase_indexes: [Int]) -> Html {
+  // A capture of zeros still needs an axis.
+  reach: amps.Level = max(peak.of_capture(unwound).magnitude, 1)
+  axes = Axes { last_position: unwound.length - 1, reach }
+  traces = phase_indexes.map(at => trace_of(unwound.phases[at].samples, axes, colors[at]))
+  names = phase_indexes.map(at => unwound.phases[at].name).join(", ")
+  (right, bottom) = (plot_left + plot_width, plot_top + plot_height)
+  trigger_x = axes.x(unwound.pre_trigger)
+  """
+    <svg viewBox="0 0 {right + plot_left} {bottom + 42}" role="img" font-size="13" fill="#566372">
+    <title>Current in {names}. The dashed line is the trigger, and a dot marks a peak.</title>
+    <rect x="{plot_left}" y="{plot_top}" width="{plot_width}" height="{plot_height}" fill="#f4f6f9"/>
+    <line x1="{plot_left}" x2="{right}" y1="{axes.y(0)}" y2="{axes.y(0)}" stroke="#c3cbd5"/>
+    {traces}
+    <line x1="{trigger_x}" x2="{trigger_x}" y1="{plot_top}" y2="{bottom}" stroke="#1c2530" stroke-dasharray="5 4"/>
+    <text x="{plot_left}" y="{plot_top - 8}">{amps.text(reach, unwound.full_scale)} A</text>
+    <text x="{plot_left}" y="{bottom + 18}">{amps.text(-reach, unwound.full_scale)} A</text>
+    <text x="{plot_left}" y="{bottom + 36}">{unwound.offset_text(0)} ms</text>
+    <text x="{right}" y="{bottom + 36}" text-anchor="end">{unwound.offset_text(axes.last_position)} ms</text>
+    </svg>
+    """
+}
+
+data Axes { last_position: Size, reach: Int }
+
+fn Axes.x(self, position: Int) -> Text {
+  (F64(plot_left) + F64(position * plot_width) / F64(@last_position)).to_fixed(1)
+}
+
+fn Axes.y(self, sample: Int) -> Text {
+  (F64(plot_top) + F64((@reach - sample) * plot_height) / F64(2 * @reach)).to_fixed(1)
+}
+
+fn trace_of(samples: [i16], axes: Axes, color: Str) -> Html {
+  points = outline(samples, plot_width).map(at => "{axes.x(at)},{axes.y(samples[at])}").join(" ")
+  peak_at = peak.of_samples(samples).position
+  """
+    <polyline points="{points}" fill="none" stroke="{color}" stroke-width="1.2" stroke-linejoin="round"/>
+    <circle cx="{axes.x(peak_at)}" cy="{axes.y(samples[peak_at])}" r="4" fill="{color}"/>
+    """
+}
+
+// Returns the positions to draw, in order. Taking every nth sample would hide the spike that caused
+// the trip, so this keeps the first, lowest, highest and last sample in each column of the plot.
+fn outline(samples: [i16], columns: Int) -> List<Int> {
+  require not samples.is_empty(), columns >= 1
+
+  per_column = samples.size.ceil_div(columns)
+  var positions = List<Int>()
+  for start in 0..samples.size by per_column {
+    column = samples[start..].first_items(per_column)
+    lowest = column.find_min_by(sample => sample) else panic("a column has a sample")
+    highest = column.find_max_by(sample => sample) else panic("a column has a sample")
+    for at in [0, min(lowest, highest), max(lowest, highest), column.size - 1] {
+      positions.push(start + at)
+    }
+  }
+
+  positions.dedup()
+  positions
+}
