@@ -14,6 +14,7 @@ import server/saved_state
 import server/saved_state_disk
 import server/verbs { Verbs }
 import ./accounts
+import ./comparison
 import ./drive_keys
 import ./drives
 import ./layout
@@ -29,6 +30,7 @@ fn add_routes(edit router: http.Router<Text>) {
   uploads.add_routes(edit router)
   trip_list.add_routes(edit router)
   trip_page.add_routes(edit router)
+  comparison.add_routes(edit router)
   router.read("GET /", (_: http.Anyone) => http.redirect("/trips"))
   router.health("/healthz", () => true)
 }

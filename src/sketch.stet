@@ -25,7 +25,7 @@ pub fn draw(unwound: Capture, phase_indexes: [Int]) -> Html {
   trigger_x = axes.x(unwound.pre_trigger)
   """
     <svg viewBox="0 0 {right + plot_left} {bottom + 42}" role="img" font-size="13" fill="#566372">
-    <title>Current in {names}. The dashed line is the trigger, and a dot marks a peak.</title>
+    <title>Current in {names}</title>
     <rect x="{plot_left}" y="{plot_top}" width="{plot_width}" height="{plot_height}" fill="#f4f6f9"/>
     <line x1="{plot_left}" x2="{right}" y1="{axes.y(0)}" y2="{axes.y(0)}" stroke="#c3cbd5"/>
     {traces}
@@ -36,6 +36,13 @@ pub fn draw(unwound: Capture, phase_indexes: [Int]) -> Html {
     <text x="{right}" y="{bottom + 36}" text-anchor="end">{unwound.offset_text(axes.last_position)} ms</text>
     </svg>
     """
+}
+
+pub const legend = "In a sketch, the dashed line is the trigger, and a dot marks a phase's peak."
+
+// A square of the color that the phase with this index is drawn in.
+pub fn swatch(phase_index: Int) -> Html {
+  "<svg width='12' height='12'><rect width='12' height='12' fill='{colors[phase_index]}'/></svg>"
 }
 
 data Axes { last_position: Size, reach: Int }

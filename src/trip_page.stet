@@ -17,12 +17,19 @@ fn send_trip(_: SignedIn<Text>, edit out: http.Stream, request: Request, id: Str
   (trip, unwound) = database.read(request, state => state.trip_with_capture(id))
   page.send_with(edit out, 200, [], fill: to => {
     to.add(layout.opening("Trip of {trip.drive} at {trip.tripped_at}"))
+    to.add(links(id))
     to.add(summary(trip, unwound))
     for at in 0..unwound.phases.size { to.add(phase_section(unwound, at)) }
     to.add(table_opening(unwound))
     for position in 0..unwound.length { to.add(row(unwound, position)) }
     to.add("</tbody></table>{layout.closing}")
   })
+}
+
+fn links(id: Str) -> Html {
+  """
+    <p><a href="/trips/{id}/compare">Compare the phases</a></p>
+    """
 }
 
 fn summary(trip: Trip, unwound: Capture) -> Html {
@@ -34,7 +41,7 @@ fn summary(trip: Trip, unwound: Capture) -> Html {
     <dt>Trigger</dt><dd><a href="#at-{unwound.pre_trigger}">Position {unwound.pre_trigger}</a></dd>
     <dt>Received</dt><dd>{trip.received_at}</dd>
     </dl>
-    <p>In a sketch, the dashed line is the trigger and the dot is the peak.</p>
+    <p>{sketch.legend}</p>
     """
 }
 
