@@ -15,6 +15,7 @@ import server/saved_state_disk
 import server/verbs { Verbs }
 import ./accounts
 import ./comparison
+import ./downloads
 import ./drive_keys
 import ./drives
 import ./layout
@@ -31,6 +32,7 @@ fn add_routes(edit router: http.Router<Text>) {
   trip_list.add_routes(edit router)
   trip_page.add_routes(edit router)
   comparison.add_routes(edit router)
+  downloads.add_routes(edit router)
   router.read("GET /", (_: http.Anyone) => http.redirect("/trips"))
   router.health("/healthz", () => true)
 }

@@ -28,7 +28,9 @@ fn send_trip(_: SignedIn<Text>, edit out: http.Stream, request: Request, id: Str
 
 fn links(id: Str) -> Html {
   """
-    <p><a href="/trips/{id}/compare">Compare the phases</a></p>
+    <p><a href="/trips/{id}/compare">Compare the phases</a> ·
+    <a href="/trips/{id}/samples.csv">Download the samples (CSV)</a> ·
+    <a href="/trips/{id}/capture.json">Download the raw file</a></p>
     """
 }
 

@@ -49,8 +49,9 @@ test "whatever fails, an accepted trip is kept whole, and a retry doesn't store 
     power_loss()
     start([])
     expect listed(admin, "") == ids
-    for id in ids {
+    for at, id in ids {
       expect table_rows(admin.get("/trips/{id}").body) == example_rows
+      expect admin.get("/trips/{id}/capture.json").body == files[at]
     }
   })
 }
