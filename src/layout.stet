@@ -21,6 +21,7 @@ pub fn opening(title: Str) -> Html {
     <nav>
       <a href="/trips">Trips</a>
       <a href="/drives">Drives</a>
+      <a href="/people">People</a>
       <form method="post" action="/logout"><button>Sign out</button></form>
     </nav>
     <main><h1>{title}</h1>

@@ -19,6 +19,7 @@ import ./downloads
 import ./drive_keys
 import ./drives
 import ./layout
+import ./people
 import ./state { admin_role, database }
 import ./trip_list
 import ./trip_page
@@ -26,6 +27,7 @@ import ./uploads
 
 fn add_routes(edit router: http.Router<Text>) {
   accounts.add_routes(edit router)
+  people.add_routes(edit router)
   drives.add_routes(edit router)
   drive_keys.add_routes(edit router)
   uploads.add_routes(edit router)

@@ -50,3 +50,8 @@ pub fn table_rows(body: Str) -> List<Text> {
     row => row.split_text("<td>").list()[1..].map(cell => cell.cut_text("</td>").0).join(",")
   )
 }
+
+pub fn add_engineer(admin: TestClient, name: Str) -> TestClient {
+  expect admin.post("/people", "name={name}&password={name}+password", :form).status() == 303
+  log_in(name)
+}

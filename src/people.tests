@@ -1,0 +1,29 @@
+import server/scenarios { anonymous }
+import ./scenes { add_engineer, between, log_in, with_server }
+
+with scenarios
+
+test "an engineer can browse until they're removed" {
+  with_server(() => {
+    admin = log_in("admin")
+    ann = add_engineer(admin, "ann")
+    expect ann.get("/trips").status() == 200
+    expect admin.post("/people", "name=ann&password=another+password", :form).status() == 409
+
+    id = between(admin.get("/people").body, `action="/people/`, "/")
+    expect admin.post("/people/{id}/remove", "", :form).status() == 303
+    expect ann.get("/trips").status() == 401
+    expect anonymous().post("/login", "name=ann&password=ann+password", :form).status() == 401
+  })
+}
+
+test "a new password needs the old one, and ends it" {
+  with_server(() => {
+    ann = add_engineer(log_in("admin"), "ann")
+    change = "new_password=her+own+secret&password"
+    expect ann.post("/password", "{change}=a+wrong+guess", :form).status() == 403
+    expect ann.post("/password", "{change}=ann+password", :form).status() == 200
+    expect anonymous().post("/login", "name=ann&password=ann+password", :form).status() == 401
+    expect anonymous().post("/login", "name=ann&password=her+own+secret", :form).status() == 303
+  })
+}
