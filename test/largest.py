@@ -1,0 +1,107 @@
+#!/usr/bin/env python3
+"""Sends the largest capture through the built server, kills it, and reads the capture back.
+
+The expected values are worked out here from SPEC.md's words, with Python's own decimals.
+"""
+import concurrent.futures
+import decimal
+import functools
+import json
+import os
+import random
+import re
+import subprocess
+import time
+import urllib.request
+
+LENGTH, PHASES, MAX_FILE_BYTES = 262_144, "UVWXYZ", 16 << 20
+WRITE_INDEX, PRE_TRIGGER, PERIOD_NS = 200_000, 100_000, 999_999_999
+FULL_SCALE = "99999.999999999"
+PASSWORD = "a-long-password"
+
+decimal.getcontext().prec = 60
+decimal.getcontext().traps[decimal.Inexact] = True
+browser = urllib.request.build_opener(
+    urllib.request.ProxyHandler({}), urllib.request.HTTPCookieProcessor())
+drive = urllib.request.build_opener(urllib.request.ProxyHandler({}))
+
+
+def start():
+    environment = dict(os.environ, ADMIN_NAME="admin", ADMIN_PASSWORD=PASSWORD)
+    server = subprocess.Popen([os.environ["PROGRAM"]], env=environment, stdout=subprocess.PIPE)
+    assert server.stdout.readline().startswith(b"ready")
+    return server
+
+
+def browse(path, form=None):
+    began = time.monotonic()
+    body = browser.open(os.environ["URL"] + path, form and form.encode(), timeout=120).read()
+    print(f"{path}: {len(body):,} bytes in {time.monotonic() - began:.2f} s")
+    return body.decode()
+
+
+def upload(key, file):
+    headers = {"authorization": f"Bearer {key}", "content-type": "application/json"}
+    request = urllib.request.Request(os.environ["URL"] + "/api/trips", file.encode(), headers)
+    return json.load(drive.open(request, timeout=120))["id"]
+
+
+def plain(number):
+    return f"{number.normalize():f}"
+
+
+@functools.cache
+def amps(sample):
+    return plain(sample * decimal.Decimal(FULL_SCALE) / 32768)
+
+
+def offset(position):
+    return plain(decimal.Decimal((position - PRE_TRIGGER) * PERIOD_NS) / 1_000_000)
+
+
+generator = random.Random(1)
+buffers = [generator.choices(range(-32768, 32768), k=LENGTH) for _ in PHASES]
+file = json.dumps({
+    "tripped_at": "2027-01-07T08:00:00Z",
+    "sample_period_ns": PERIOD_NS,
+    "full_scale_amps": "FULL_SCALE",
+    "write_index": WRITE_INDEX,
+    "trigger_index": (WRITE_INDEX + PRE_TRIGGER) % LENGTH,
+    "phases": [{"name": name, "samples": buffer} for name, buffer in zip(PHASES, buffers)],
+}).replace('"FULL_SCALE"', FULL_SCALE).ljust(MAX_FILE_BYTES)
+
+samples = [[buffer[(WRITE_INDEX + i) % LENGTH] for buffer in buffers] for i in range(LENGTH)]
+rows = [
+    ",".join([str(i), offset(i)] + [f"{sample},{amps(sample)}" for sample in at_once])
+    for i, at_once in enumerate(samples)
+]
+magnitudes = [max(map(abs, at_once)) for at_once in samples]
+peak = f"{amps(max(magnitudes))} A at {offset(magnitudes.index(max(magnitudes)))} ms"
+
+server = start()
+try:
+    browse("/login", f"name=admin&password={PASSWORD}")
+    browse("/drives", f"name=pump&pre_trigger={PRE_TRIGGER}")
+    key = re.search(r'id="key">([^<]+)', browse("/drives/pump/key", f"password={PASSWORD}"))[1]
+    with concurrent.futures.ThreadPoolExecutor(4) as pool:
+        ids = set(pool.map(lambda _: upload(key, file), range(4)))
+    assert len(ids) == 1
+    trip = f"/trips/{ids.pop()}"
+
+    server.kill()
+    server.wait()
+    server = start()
+
+    assert "<p>1 trip</p>" in browse("/trips")
+    assert browse(f"{trip}/capture.json") == file
+    assert browse(f"{trip}/samples.csv").splitlines()[1:] == rows
+    assert browse(f"{trip}/compare").count("<polyline") == len(PHASES)
+    page = browse(trip)
+    assert re.search("Peak current</dt><dd><a [^>]*>([^<]*)", page)[1] == peak
+    shown = re.findall("<tr id[^>]*><td>(.*)</td></tr>", page)
+    assert [row.replace("</td><td>", ",") for row in shown] == rows
+
+    server.terminate()
+    assert server.wait(20) == 0
+finally:
+    server.kill()
