@@ -56,5 +56,15 @@ pub fn error_page(request: Request, failure: error.Error) -> Response {
     )
   }
 
-  respond("That didn't work", "<p>{failure.public_message()}</p>", failure.status)
+  respond("That didn't work", "<p>{explanation(failure)}</p>", failure.status)
+}
+
+// The library's errors about accounts have only a code, such as "taken".
+fn explanation(failure: error.Error) -> Text {
+  match failure.server_kind() {
+    :name_taken => "Someone already has that name."
+    :bad_name | :name_size => "A name has to have 1 to 64 visible characters."
+    :bad_password => "That isn't your password."
+    else => failure.public_message()
+  }
 }

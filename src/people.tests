@@ -8,7 +8,10 @@ test "an engineer can browse until they're removed" {
     admin = log_in("admin")
     ann = add_engineer(admin, "ann")
     expect ann.get("/trips").status() == 200
-    expect admin.post("/people", "name=ann&password=another+password", :form).status() == 409
+    taken = admin.post("/people", "name=ann&password=another+password", :form)
+    expect taken.status() == 409 and taken.contains("Someone already has that name.")
+    expect admin.post("/people", "name=&password=another+password", :form).contains("A name has to")
+    expect admin.post("/people", "name=bo&password=short", :form).contains("too short")
 
     id = between(admin.get("/people").body, `action="/people/`, "/")
     expect admin.post("/people/{id}/remove", "", :form).status() == 303
@@ -21,7 +24,8 @@ test "a new password needs the old one, and ends it" {
   with_server(() => {
     ann = add_engineer(log_in("admin"), "ann")
     change = "new_password=her+own+secret&password"
-    expect ann.post("/password", "{change}=a+wrong+guess", :form).status() == 403
+    refused = ann.post("/password", "{change}=a+wrong+guess", :form)
+    expect refused.status() == 403 and refused.contains("That isn't your password.")
     expect ann.post("/password", "{change}=ann+password", :form).status() == 200
     expect anonymous().post("/login", "name=ann&password=ann+password", :form).status() == 401
     expect anonymous().post("/login", "name=ann&password=her+own+secret", :form).status() == 303
