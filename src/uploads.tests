@@ -1,5 +1,5 @@
 import tasks
-import server/scenarios { anonymous, count_files_containing }
+import server/scenarios { anonymous, count_files_containing, wait }
 import ./examples { example_at, example_file }
 import ./scenes { add_drive, issue_key, listed, log_in, with_server }
 
@@ -81,6 +81,25 @@ test "a file that's sent twice at once is stored once" {
     replies =
       simulate(only: [], () => tasks.map_index(2, _ => pump.post("/api/trips", example_file)))
     expect replies.map(reply => reply.status()).sorted() == [200, 201]
+    expect listed(admin, "").size == 1 and count_files_containing(marker) == 1
+  })
+}
+
+test "an upload on a slow link gets through, unless its key is revoked meanwhile" {
+  with_server(() => {
+    admin = log_in("admin")
+    slow = add_drive(admin, "pump").with_slow_body(2m).with_timeout(5m)
+    expect slow.post("/api/trips", example_file).status() == 201
+
+    (reply, _) = tasks.all(
+      () => slow.post("/api/trips", example_at("2027-02-04T00:00:00Z")),
+      () => {
+        wait(1m)
+        expect admin.post("/drives/pump/key/revoke", "", :form).status() == 303
+      },
+    )
+
+    expect reply.status() == 401
     expect listed(admin, "").size == 1 and count_files_containing(marker) == 1
   })
 }
