@@ -22,3 +22,20 @@
 4. No sample is larger in size than the peak that I'm shown, and none reaches it before its time.
 5. A rejected upload stores nothing. An accepted one is never lost, changed or listed twice.
 6. Only a drive's own, current key can add a trip to it, and only a signed-in person can read one.
+
+## Other rules
+
+- Only an admin registers drives, changes their pre-trigger counts, issues keys, and adds or removes
+  engineers. Nobody signs up by themselves.
+- A drive has at most one key. Issuing one asks for the admin's password, shows the key once, and
+  ends the old key at once.
+- A drive's name has 1 to 64 letters, digits, hyphens or underscores, and its case matters.
+- A new pre-trigger count applies only to later uploads. Drives and trips can't be renamed or removed.
+- Two uploads are the same trip only if their bytes are the same.
+- Fields of an upload that the server doesn't know are ignored, but stay in the raw file.
+- Each drive may store 16 GiB of raw files, or 100,000 of them. Past that, its uploads are rejected.
+- A peak is shown without a sign, so a sample of -32768 gives a peak of exactly the full scale. If
+  several phases reach it, the earliest sets its time.
+- Amps and times are printed without trailing zeros.
+- A trip's sketches share their axes, which span the whole capture and plus and minus its peak. A
+  long capture is thinned for drawing, but keeps the lowest and highest sample in each column.
