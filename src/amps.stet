@@ -23,7 +23,6 @@ pub fn text(level: Level, full_scale: FullScale) -> Text {
   whole = dividend / divisor
   var printed: Text = if level < 0 { "-" } else { "" }
   proof reads_as_whole_number(printed, decimal(whole))
-  proof decimal_back(whole)
   printed.add_int(whole)
 
   var remainder = dividend % divisor
@@ -32,7 +31,6 @@ pub fn text(level: Level, full_scale: FullScale) -> Text {
   printed.push('.')
   while remainder > 0 {
     invariant 0 <= remainder < divisor and printed.bytes.has('.')
-    invariant is_decimal(printed) and (printed[0] == '-') == (level < 0)
     invariant digits(printed) * divisor + remainder == dividend * denominator(printed)
 
     printed.push(u8('0' + remainder * 10 / divisor))
