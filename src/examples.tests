@@ -14,7 +14,9 @@ pub fn file_of(buffers: [List<i16>], write_index: Int, trigger_index: Int) -> Ca
 }
 
 // A capture with these samples in time order, whose trigger is the second of them.
-pub fn capture_of(phases: [List<i16>]) -> Capture { capture.unwind(file_of(phases, 0, 1), 1) }
+pub fn capture_of(phases: [List<i16>]) -> Capture {
+  capture.unwind(file_of(phases, 0, 1), 1) catch _ { panic("the phases have to make a capture") }
+}
 
 // A file for a drive whose pre-trigger count is 2. Its trigger is at index 0, and it unwinds to:
 //

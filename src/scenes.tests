@@ -2,8 +2,18 @@
 import server/scenarios { TestClient, anonymous, as_user }
 import ./main
 
-pub fn with_server(scene: fn()) {
-  scenarios.run(main.main, settings: ["ADMIN_NAME=admin", "ADMIN_PASSWORD=admin password"], scene)
+const admin_settings: [Str; 2] = ["ADMIN_NAME=admin", "ADMIN_PASSWORD=admin password"]
+
+pub fn with_server(scene: fn()) { scenarios.run(main.main, settings: admin_settings, scene) }
+
+// Runs a scene on some other server than `main`.
+pub fn with_server_of<E>(serve: concurrent fn() fails E, scene: fn()) {
+  scenarios.run(() => exit_code_of(serve), settings: admin_settings, scene)
+}
+
+fn exit_code_of<E>(serve: concurrent fn() fails E) -> u8 {
+  serve() catch _ { return 1 }
+  0
 }
 
 pub fn log_in(name: Str) -> TestClient {

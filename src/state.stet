@@ -68,27 +68,33 @@ pub State is saved_state.Stored {
   keeps_members = true
   keeps_files = true
 
+  // These are proved for every route, including any that's added later, and guard each change too.
   fn rules(before: State, after: State, edit tx: Tx) {
     // A new table won't compile until it's listed here.
     State { drives, trips, captures } = after
 
     by_admin = drives.all_changes(before.drives, (_, _, _) => tx.role >= admin_role)
-    tx.guard_rule("only an admin changes a drive", by_admin)
+    kept_by_admin = tx.keeps_rule("only an admin changes a drive", by_admin)
+    proved require kept_by_admin
 
     by_own_key = trips.all_new_values(before.trips, trip => trip.drive, name => has_key(tx, name))
-    tx.guard_rule("a trip is added with its own drive's key", by_own_key)
+    kept_by_own_key = tx.keeps_rule("a trip is added with its own drive's key", by_own_key)
+    proved require kept_by_own_key
 
     is_fixed = trips.all_old_rows(before.trips, _ => false)
       and captures.all_old_rows(before.captures, _ => false)
-    tx.guard_rule("a stored trip never changes", is_fixed)
+    kept_is_fixed = tx.keeps_rule("a stored trip never changes", is_fixed)
+    proved require kept_is_fixed
 
     is_paired = trips.all_changes(before.trips, (id, _, _) => captures.has(id))
       and captures.all_changes(before.captures, (id, _, _) => trips.has(id))
-    tx.guard_rule("a trip and its capture are stored together", is_paired)
+    kept_is_paired = tx.keeps_rule("a trip and its capture are stored together", is_paired)
+    proved require kept_is_paired
   }
 }
 
-// Whether the change's caller signed in with this drive's key.
-fn has_key(tx: Tx, drive: Str) -> Bool {
+// Whether the change's caller signed in with this drive's key. The upload and its rule both call
+// this, so only state.tests would notice a mistake in it.
+pub fn has_key(tx: Tx, drive: Str) -> Bool {
   api_keys.list(tx.members, :team(drive)).any(key => tx.caller_id == "key:{key.id}")
 }

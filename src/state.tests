@@ -1,14 +1,27 @@
 // These tests break each rule in `State.rules` on purpose. The routes never do, so nothing else
 // would notice if a rule were weakened or removed.
+import server/http { SignedIn }
+import server/members
+import server/saved_state_disk
+import server/scenarios
+import server/verbs { Verbs }
 import ./examples { capture_of }
+import ./scenes { add_drive, log_in, with_server_of }
+import ./accounts
+import ./drives
+import ./drive_keys
 
 // Returns the name of the rule that someone with this role would break by making the edit.
 fn broken_rule(role: Int, make_edit: fn(edit State)) -> Text? {
+  broken_in(saved_state.fake_tx("someone", Moment.epoch(), role: role), make_edit)
+}
+
+fn broken_in(take tx: Tx, make_edit: fn(edit State)) -> Text? {
   var before = State {}
   before.drives.insert("pump", Drive { pre_trigger: 2 })
   before.trips.insert("first", trip("first file"))
   before.captures.insert("first", capture_of([[1, 2, 3]]))
-  var after = copy before, tx = saved_state.fake_tx("someone", Moment.epoch(), role: role)
+  var after = copy before
   make_edit(edit after)
   saved_state.run_rules(before, after, edit tx)
   (tx.broken_rule?.text()).map(line => copy Str(line))
@@ -53,4 +66,58 @@ test "a stored trip never changes" {
 test "a capture isn't stored without its trip" {
   expect broken_rule(admin_role, state => state.captures.insert("second", capture_of([[1, 2, 3]])))
     == "a trip and its capture are stored together"
+}
+
+// Only a server can issue keys, so this one has the real routes for that, and one that says which
+// rule its caller would break by adding a trip to any drive.
+fn serve_with_rule_route() {
+  options = saved_state.Options { members: members.Options { token_transport: :cookie } }
+  with saved_state.Store = saved_state_disk.open(database, options) {
+    members.add_admin_from_env("ADMIN_NAME", "ADMIN_PASSWORD", database, role: admin_role)
+    http.serve(
+      "127.0.0.1",
+      scenarios.port,
+      http.Config { staff_role: admin_role },
+      request => members.identify_caller(request, database.members()),
+      http.coded_errors,
+      router => {
+        accounts.add_routes(edit router)
+        drives.add_routes(edit router)
+        drive_keys.add_routes(edit router)
+        router.with(http.Options { caller_kinds: ["_", "team_key"] }, group => {
+          group.read("GET /broken-rule/:drive", try_adding_trip)
+        })
+      },
+      store: database.upkeep(),
+    )
+  }
+}
+
+fn try_adding_trip(caller: SignedIn<Text>, drive: DriveName) -> http.Response {
+  var tx = saved_state.fake_tx(caller.id, Moment.epoch(), role: caller.role)
+  tx.members = copy database.members().value
+  broken = broken_in(tx, state => {
+    state.trips.insert("second", Trip { ..trip("second file"), drive })
+    state.captures.insert("second", capture_of([[1, 2, 3]]))
+  })
+
+  http.text(200, broken else "none")
+}
+
+test "one drive's key can't add a trip to another drive" with scenarios {
+  with_server_of(serve_with_rule_route, () => {
+    admin = log_in("admin")
+    (pump, fan) = (add_drive(admin, "pump"), add_drive(admin, "fan"))
+    _ = add_drive(admin, "pump2")
+    expect admin.post("/drives", "name=keyless&pre_trigger=2", :form).status() == 303
+
+    rule = "a trip is added with its own drive's key"
+    expect pump.get("/broken-rule/pump").body == "none"
+    expect fan.get("/broken-rule/fan").body == "none"
+    for other in ["fan", "pump2", "PUMP", "keyless"] {
+      expect pump.get("/broken-rule/{other}").body == rule
+    }
+
+    expect admin.get("/broken-rule/pump").body == rule
+  })
 }

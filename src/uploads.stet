@@ -9,7 +9,7 @@ import server/saved_state { Tx }
 import server/verbs { Verbs }
 import ./capture { CaptureFile, Flaw, max_phases, max_samples }
 import ./peak
-import ./state { database, DriveName, State, Trip }
+import ./state { database, DriveName, has_key, State, Trip }
 
 // This leaves ten bytes for each sample of the largest capture.
 const max_file_bytes = 16 << 20
@@ -51,6 +51,9 @@ fn add_trip(
   file: CaptureFile,
   raw: attachments.File,
 ) -> Response {
+  // `drive` was looked up before this change began.
+  if not has_key(tx, drive) { fail error.new(401, code: "key_revoked") }
+
   // A drive that got no reply sends the same file again. This comes before the file is checked,
   // since the drive's setting may have changed meanwhile.
   if state.trips.find(it => it.drive_and_hash, (drive, raw.sha256)) is some((id, _)) {
