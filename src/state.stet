@@ -30,6 +30,12 @@ pub data Trip {
   file: attachments.File,
 }
 
+fn Trip.sums_up(self, unwound: Capture) -> Bool {
+  @length == unwound.length
+    and @full_scale == unwound.full_scale
+    and @peak == peak.of_capture(unwound).magnitude
+}
+
 // Each trip is indexed under this as well as under its drive, which can't have an empty name.
 pub const every_drive = ""
 
@@ -77,10 +83,6 @@ pub State is saved_state.Stored {
     kept_by_admin = tx.keeps_rule("only an admin changes a drive", by_admin)
     proved require kept_by_admin
 
-    by_own_key = trips.all_new_values(before.trips, trip => trip.drive, name => has_key(tx, name))
-    kept_by_own_key = tx.keeps_rule("a trip is added with its own drive's key", by_own_key)
-    proved require kept_by_own_key
-
     is_fixed = trips.all_old_rows(before.trips, _ => false)
       and captures.all_old_rows(before.captures, _ => false)
     kept_is_fixed = tx.keeps_rule("a stored trip never changes", is_fixed)
@@ -90,6 +92,36 @@ pub State is saved_state.Stored {
       and captures.all_changes(before.captures, (id, _, _) => trips.has(id))
     kept_is_paired = tx.keeps_rule("a trip and its capture are stored together", is_paired)
     proved require kept_is_paired
+
+    is_summed_up = trips.all_changes(before.trips, (id, _, new_trip) => {
+      trip = new_trip else return true
+      captures.get(id) is some(unwound) and trip.sums_up(unwound)
+    })
+
+    kept_is_summed_up =
+      tx.keeps_rule("a trip has its capture's length, full scale and peak", is_summed_up)
+    proved require kept_is_summed_up
+
+    is_stamped = trips.all_new_values(before.trips, trip => trip.received_at, at => at == tx.now)
+    kept_is_stamped = tx.keeps_rule("a trip is received at the server's time", is_stamped)
+    proved require kept_is_stamped
+
+    is_at_setting = trips.all_changes(before.trips, (id, _, new_trip) => {
+      trip = new_trip else return true
+      drives.get(trip.drive) is some(drive) and captures.get(id)?.pre_trigger == drive.pre_trigger
+    })
+
+    kept_is_at_setting =
+      tx.keeps_rule("a new trip's trigger is at its drive's pre-trigger count", is_at_setting)
+    proved require kept_is_at_setting
+
+    drives_stay = drives.all_changes(before.drives, (name, _, _) => drives.has(name))
+    kept_drives_stay = tx.keeps_rule("a drive is never removed", drives_stay)
+    proved require kept_drives_stay
+
+    by_own_key = trips.all_new_values(before.trips, trip => trip.drive, name => has_key(tx, name))
+    kept_by_own_key = tx.keeps_rule("a trip is added with its own drive's key", by_own_key)
+    proved require kept_by_own_key
   }
 }
 

@@ -5,7 +5,7 @@ import server/members
 import server/saved_state_disk
 import server/scenarios
 import server/verbs { Verbs }
-import ./examples { capture_of }
+import ./examples { capture_of, file_of }
 import ./scenes { add_drive, log_in, with_server_of }
 import ./accounts
 import ./drives
@@ -18,7 +18,8 @@ fn broken_rule(role: Int, make_edit: fn(edit State)) -> Text? {
 
 fn broken_in(take tx: Tx, make_edit: fn(edit State)) -> Text? {
   var before = State {}
-  before.drives.insert("pump", Drive { pre_trigger: 2 })
+  drive_names: List<DriveName> = ["pump", "pump2", "PUMP", "keyless", "fan"]
+  for name in drive_names { before.drives.insert(name, Drive { pre_trigger: 1 }) }
   before.trips.insert("first", trip("first file"))
   before.captures.insert("first", capture_of([[1, 2, 3]]))
   var after = copy before
@@ -27,6 +28,7 @@ fn broken_in(take tx: Tx, make_edit: fn(edit State)) -> Text? {
   (tx.broken_rule?.text()).map(line => copy Str(line))
 }
 
+// A trip whose capture is [[1, 2, 3]].
 fn trip(contents: Str) -> Trip {
   Trip {
     drive: "pump",
@@ -40,7 +42,7 @@ fn trip(contents: Str) -> Trip {
 }
 
 test "only an admin changes a drive" {
-  name: DriveName = each("pump", "fan")
+  name: DriveName = each("pump", "new")
   expect broken_rule(admin_role, state => state.drives.put(name, Drive { pre_trigger: 3 })) is none
   expect broken_rule(0, state => state.drives.put(name, Drive { pre_trigger: 3 }))
     == "only an admin changes a drive"
@@ -66,6 +68,45 @@ test "a stored trip never changes" {
 test "a capture isn't stored without its trip" {
   expect broken_rule(admin_role, state => state.captures.insert("second", capture_of([[1, 2, 3]])))
     == "a trip and its capture are stored together"
+}
+
+test "a trip isn't stored without its capture" {
+  expect broken_rule(admin_role, state => state.trips.insert("second", trip("second file")))
+    == "a trip and its capture are stored together"
+}
+
+// The key's rule comes last, so a sound trip breaks only that one.
+fn broken_by_adding(new: Trip, unwound: Capture) -> Text? {
+  broken_rule(admin_role, state => {
+    state.trips.insert("second", new)
+    state.captures.insert("second", unwound)
+  })
+}
+
+test "a trip has its capture's length, full scale and peak" {
+  rule = "a trip has its capture's length, full scale and peak"
+  (sound, unwound) = (trip("second file"), capture_of([[1, 2, 3]]))
+  expect broken_by_adding(Trip { ..sound, length: 4 }, unwound) == rule
+  expect broken_by_adding(Trip { ..sound, full_scale: 51 }, unwound) == rule
+  expect broken_by_adding(Trip { ..sound, peak: each(2, 4) }, unwound) == rule
+  expect broken_by_adding(sound, capture_of([[1, 2, 3], [0, -4, 0]])) == rule
+}
+
+test "a trip is received at the server's time" {
+  late = Trip { ..trip("second file"), received_at: Moment.epoch() + 1s }
+  expect broken_by_adding(late, capture_of([[1, 2, 3]]))
+    == "a trip is received at the server's time"
+}
+
+test "a new trip's trigger is at its drive's pre-trigger count" {
+  rule = "a new trip's trigger is at its drive's pre-trigger count"
+  longer = Trip { ..trip("second file"), length: 4 }
+  expect broken_by_adding(longer, capture.unwind(file_of([[0, 1, 2, 3]], 0, 2), 2)) == rule
+  expect broken_by_adding(Trip { ..longer, drive: "unknown" }, capture_of([[0, 1, 2, 3]])) == rule
+}
+
+test "not even an admin can remove a drive" {
+  expect broken_rule(admin_role, state => state.drives.remove("fan")) == "a drive is never removed"
 }
 
 // Only a server can issue keys, so this one has the real routes for that, and one that says which
