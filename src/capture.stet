@@ -140,7 +140,7 @@ spec fn is_rotation(samples: [i16], buffer: [i16], write_index: Int) -> Bool {
 }
 
 // The files that have to be accepted.
-spec fn is_sound(file: CaptureFile, pre_trigger: Int) -> Bool {
+pub spec fn is_sound(file: CaptureFile, pre_trigger: Int) -> Bool {
   first = file.phases.first() else return false
   length = first.samples.size
   file.phases.size <= 6

@@ -128,5 +128,6 @@ pub State is saved_state.Stored {
 // Whether the change's caller signed in with this drive's key. The upload and its rule both call
 // this, so only state.tests would notice a mistake in it.
 pub fn has_key(tx: Tx, drive: Str) -> Bool {
-  api_keys.list(tx.members, :team(drive)).any(key => tx.caller_id == "key:{key.id}")
+  key_id = tx.caller_id.strip_prefix("key:") else return false
+  api_keys.list(tx.members, :team(drive)).any(key => key.id == key_id)
 }

@@ -40,9 +40,15 @@ fn upload(caller: SignedIn<Text>, body: http.Body, file: CaptureFile) -> Respons
     max_file_bytes,
     () => streams.next_from(body.bytes, edit sent),
     database,
-    (state, tx, raw) => add_trip(edit state, edit tx, drive, file, raw),
+    (state, tx, raw) => match add_trip(edit state, edit tx, drive, file, raw) {
+      :added(id) => http.json_of(201, Receipt { id })
+      :repeated(id) => http.json_of(200, Receipt { id })
+    },
   )
 }
+
+// Each case has the trip's id.
+type Outcome = added(Text) | repeated(Text)
 
 fn add_trip(
   edit state: State,
@@ -50,14 +56,49 @@ fn add_trip(
   drive: DriveName,
   file: CaptureFile,
   raw: attachments.File,
-) -> Response {
+) -> Outcome {
+  // A new trip has what the drive sent, unwound at that drive's pre-trigger count.
+  claim if succeeds and result is :added(id) {
+    (old state.trips).row(id) is none
+      and state.trips.row(id) is some(trip)
+      and trip.drive == drive
+      and trip.tripped_at == file.tripped_at
+      and identical(trip.file, raw)
+  }
+
+  claim if succeeds and result is :added(id) {
+    state.drives.row(drive) is some(setting)
+      and state.captures.row(id) is some(stored)
+      and identical(stored, capture.unwind(file, setting.pre_trigger))
+  }
+
+  // A file is taken for a repeat if this drive already has a trip with its hash, and only then.
+  claim if succeeds and result is :added(_) {
+    every id: Text {
+      if (old state.trips).row(id) is some(trip) {
+        trip.drive != drive or trip.file.sha256 != raw.sha256
+      }
+    }
+  }
+
+  claim if succeeds and result is :repeated(id) {
+    state.trips.row(id) is some(trip) and trip.drive == drive and trip.file.sha256 == raw.sha256
+  }
+
+  claim if fails or result is :repeated(_) { identical(state, old state) }
+
+  // A sound file from the drive's own key is never refused here.
+  claim if has_key(old tx, drive) and (old state.drives).row(drive) is some(setting) {
+    if capture.is_sound(file, setting.pre_trigger) { succeeds }
+  }
+
   // `drive` was looked up before this change began.
   if not has_key(tx, drive) { fail error.new(401, code: "key_revoked") }
 
   // A drive that got no reply sends the same file again. This comes before the file is checked,
   // since the drive's setting may have changed meanwhile.
   if state.trips.find(it => it.drive_and_hash, (drive, raw.sha256)) is some((id, _)) {
-    return http.json_of(200, Receipt { id })
+    return :repeated(id)
   }
 
   settings = state.drives.get(drive) else panic("a drive is never removed")
@@ -75,7 +116,7 @@ fn add_trip(
 
   state.trips.insert(id, trip)
   state.captures.insert(id, unwound)
-  http.json_of(201, Receipt { id })
+  :added(id)
 }
 
 fn refusal(flaw: Flaw) -> error.Error {
