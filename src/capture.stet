@@ -2,6 +2,7 @@
 import json { Json }
 import server/store
 import ./amps { FullScale }
+import ./decimals
 
 pub const max_samples = 262_144
 pub const max_phases = 6
@@ -56,8 +57,14 @@ pub fn Capture.offset(self, position: Size) -> Milliseconds {
   Milliseconds.units((position - @pre_trigger) * @sample_period_ns)
 }
 
+// That time in milliseconds, with all of its digits.
 pub fn Capture.offset_text(self, position: Size) -> Text {
-  @offset(position).text().without_trailing_zeros()
+  require position < @length
+  claim decimals.spells(result, (position - @pre_trigger) * @sample_period_ns, 1_000_000)
+  claim terminates
+  claim never panics
+
+  decimals.quotient(@offset(position).units, 1_000_000)
 }
 
 // Why a file can't be unwound.

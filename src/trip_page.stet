@@ -38,7 +38,7 @@ fn summary(trip: Trip, unwound: Capture) -> Html {
   """
     <dl>
     <dt>Peak current</dt><dd>{peak_link(unwound, peak.of_capture(unwound))}</dd>
-    <dt>Full scale</dt><dd>{unwound.full_scale.text().without_trailing_zeros()} A</dd>
+    <dt>Full scale</dt><dd>{amps.text(32_768, unwound.full_scale)} A</dd>
     <dt>Samples</dt><dd>{unwound.length} per phase, {unwound.sample_period_ns} ns apart</dd>
     <dt>Trigger</dt><dd><a href="#at-{unwound.pre_trigger}">Position {unwound.pre_trigger}</a></dd>
     <dt>Received</dt><dd>{trip.received_at}</dd>
