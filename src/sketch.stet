@@ -47,15 +47,23 @@ pub fn swatch(phase_index: Int) -> Html {
 
 data Axes { last_position: Size, reach: Int }
 
+// Every caller of these two has to prove that its point is inside the plot.
 fn Axes.x(self, position: Int) -> Text {
+  proved require 0 <= position <= @last_position and @last_position > 0
+
   (F64(plot_left) + F64(position * plot_width) / F64(@last_position)).to_fixed(1)
 }
 
 fn Axes.y(self, sample: Int) -> Text {
+  proved require -@reach <= sample <= @reach and @reach > 0
+
   (F64(plot_top) + F64((@reach - sample) * plot_height) / F64(2 * @reach)).to_fixed(1)
 }
 
 fn trace_of(samples: [i16], axes: Axes, color: Str) -> Html {
+  proved require samples.size == axes.last_position + 1 and axes.last_position > 0
+  proved require axes.reach > 0 and every sample in samples { -axes.reach <= sample <= axes.reach }
+
   points = outline(samples, plot_width).map(at => "{axes.x(at)},{axes.y(samples[at])}").join(" ")
   peak_at = peak.of_samples(samples).position
   """
@@ -68,10 +76,22 @@ fn trace_of(samples: [i16], axes: Axes, color: Str) -> Html {
 // the trip, so this keeps the first, lowest, highest and last sample in each column of the plot.
 fn outline(samples: [i16], columns: Int) -> List<Int> {
   require not samples.is_empty(), columns >= 1
+  claim every at in result { 0 <= at < samples.size }
+  claim result.has(0) and result.has(samples.size - 1)
+
+  // No spike is hidden.
+  claim every at in 0..samples.size {
+    is_enclosed(samples, at, result, samples.size.ceil_div(columns))
+  }
 
   per_column = samples.size.ceil_div(columns)
   var positions = List<Int>()
   for start in 0..samples.size by per_column {
+    invariant every at in positions { 0 <= at < samples.size }
+    invariant every at in 0..min(start, samples.size) {
+      is_enclosed(samples, at, positions, per_column)
+    }
+
     column = samples[start..].first_items(per_column)
     lowest = column.find_min_by(sample => sample) else panic("a column has a sample")
     highest = column.find_max_by(sample => sample) else panic("a column has a sample")
@@ -82,4 +102,19 @@ fn outline(samples: [i16], columns: Int) -> List<Int> {
 
   positions.dedup()
   positions
+}
+
+// Whether a sample that's as high as this one is drawn less than `width` from it, and one as low.
+spec fn is_enclosed(samples: [i16], at: Int, drawn: [Int], width: Int) -> Bool {
+  0 <= at < samples.size
+    and (any near in drawn {
+      is_near(samples, near, at, width) and samples[near] >= samples[at]
+    })
+    and (any near in drawn {
+      is_near(samples, near, at, width) and samples[near] <= samples[at]
+    })
+}
+
+spec fn is_near(samples: [i16], near: Int, at: Int, width: Int) -> Bool {
+  0 <= near < samples.size and at - width < near < at + width
 }
