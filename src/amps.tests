@@ -1,3 +1,5 @@
+import ./examples { by_multiplying }
+
 expect text(0, 50) == "0"
 expect text(16_384, 50) == "25"
 expect text(-8_192, 50) == "-12.5"
@@ -11,15 +13,6 @@ test "the ends of the range print as exactly the full scale" (full_scale: FullSc
   plain = full_scale.text().without_trailing_zeros()
   expect text(-32_768, full_scale) == "-{plain}"
   expect text(32_768, full_scale) == plain
-}
-
-// Dividing by 2^15 is multiplying by 5^15 and moving the point 15 places. The full scale has 9
-// more.
-fn by_multiplying(level: Level, full_scale: FullScale) -> Text {
-  product = i128(level.abs()) * full_scale.units * 30_517_578_125
-  padded = "{product}".pad_start(25, '0')
-  sign = if level < 0 { "-" } else { "" }
-  "{sign}{padded[..padded.size - 24]}.{padded[padded.size - 24..]}".without_trailing_zeros()
 }
 
 test "any value matches a plain version" (level: Level, full_scale: FullScale) {

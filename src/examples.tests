@@ -1,4 +1,5 @@
-// Builds the captures that other tests use.
+// Builds the captures that other tests use, and works out amps in a way of its own.
+import ./amps { FullScale, Level }
 import ./capture { Capture, CaptureFile, Phase }
 
 // The phases are called L0, L1 and so on.
@@ -28,3 +29,12 @@ pub const example_file = `{"tripped_at":"2027-02-03T04:05:06Z","sample_period_ns
 
 // The same capture, from a trip at another time.
 pub fn example_at(time: Str) -> Text { example_file.replace("2027-02-03T04:05:06Z", time) }
+
+// Dividing by 2^15 is multiplying by 5^15 and moving the point 15 places. The full scale has 9
+// more.
+pub fn by_multiplying(level: Level, full_scale: FullScale) -> Text {
+  product = i128(level.abs()) * full_scale.units * 30_517_578_125
+  padded = "{product}".pad_start(25, '0')
+  sign = if level < 0 { "-" } else { "" }
+  "{sign}{padded[..padded.size - 24]}.{padded[padded.size - 24..]}".without_trailing_zeros()
+}

@@ -1,4 +1,5 @@
 import ./examples { capture_of }
+import ./scenes { between }
 
 expect outline([5, 5, 5, 5], 1000) == [0, 1, 2, 3]
 expect outline([1, 2, 9, 3, -9, 2, 1], 1) == [0, 2, 4, 6]
@@ -22,6 +23,15 @@ test "a spike of one sample is drawn, however long the capture" {
   at = each(1, 100_003, capture.max_samples - 2)
   samples[at] = each(-1, 1)
   expect outline(samples, plot_width).has(at)
+}
+
+test "a thinned sketch has a spike that isn't the peak, at its place" {
+  var samples = List.filled(20_001, i16(0))
+  samples[5_000] = 200
+  samples[15_020] = -100
+  points = between(draw(capture_of([samples]), [0]).text(), `points="`, `"`).words().list()
+  expect points.size <= 4 * plot_width
+  expect points.filter(point => not point.ends_with(",116.0")) == ["256.0,26.0", "757.0,161.0"]
 }
 
 test "positive is up, the trigger is inside the plot, and the peak is marked" {

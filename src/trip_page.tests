@@ -1,5 +1,6 @@
 import tasks
-import server/scenarios { power_loss, start }
+import time
+import server/scenarios { power_loss, start, wait }
 import ./examples { example_at, example_file }
 import ./scenes { add_drive, between, listed, log_in, table_rows, upload, with_server }
 
@@ -28,6 +29,22 @@ test "a trip's page has its samples in time order, its trigger and its peaks" {
     expect between(body, "Phase V", "</a>").ends_with("#at-0'>12.5 A at -0.125 ms")
     expect body.count("<svg") == 2
     expect admin.get("/trips/unknown").status() == 404
+  })
+}
+
+test "a trip was received when it first arrived, by the server's clock" {
+  with_server(() => {
+    admin = log_in("admin")
+    pump = add_drive(admin, "pump")
+    wait(10m)
+    sent = Clock.now()
+    id = upload(pump, example_file)
+    answered = Clock.now()
+
+    wait(10m)
+    expect pump.post("/api/trips", example_file).status() == 200
+    shown = between(admin.get("/trips/{id}").body, "Received</dt><dd>", "<")
+    expect time.parse(shown) is some(received) and sent - 1ms < received <= answered
   })
 }
 

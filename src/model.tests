@@ -1,0 +1,207 @@
+// Uploads captures to the real server, and compares every page and download with a plain model. The
+// model starts from the signal in time order, and calls none of the server's own functions.
+import decimal
+import json
+import server/scenarios
+import ./amps { FullScale }
+import ./capture { Nanoseconds }
+import ./examples { by_multiplying }
+import ./scenes { between, issue_key, log_in, table_rows, upload, with_server }
+
+with scenarios
+
+// What a drive measured. `signals` has each phase's samples, oldest first.
+data Recording {
+  signals: List<List<i16>>,
+  pre_trigger: Int,
+  write_index: Int,
+  full_scale: FullScale,
+  period_ns: Nanoseconds,
+}
+
+// These aren't in alphabetical order, so a page that sorted them would be noticed.
+const names: [Str; 6] = ["W", "U", "V", "N", "dc", "1"]
+
+const tripped_at = "2026-11-05T06:07:08.009Z"
+
+fn Recording.length(self) -> Int { @signals[0].size }
+
+fn Recording.file(self) -> Text {
+  phases = List.filled_by(@signals.size, phase => {
+    var buffer = List.filled(@length(), i16(0))
+    for at, sample in @signals[phase] { buffer[(@write_index + at) % @length()] = sample }
+    "\{\"name\":\"{names[phase]}\",\"samples\":{json.encode(buffer)}}"
+  })
+
+  trigger_index = (@write_index + @pre_trigger) % @length()
+  "\{\"tripped_at\":\"{tripped_at}\",\"sample_period_ns\":{@period_ns},"
+    + "\"full_scale_amps\":{@full_scale.text()},\"write_index\":{@write_index},"
+    + "\"trigger_index\":{trigger_index},\"phases\":[{phases.join(",")}]}"
+}
+
+fn Recording.amps(self, level: Int) -> Text { by_multiplying(level, @full_scale) }
+
+fn Recording.ms(self, at: Int) -> Text {
+  decimal.text((at - @pre_trigger) * @period_ns, 6).without_trailing_zeros()
+}
+
+// The largest absolute sample, and the first position where a signal reaches it.
+fn peak_of(signals: [List<i16>]) -> (Int, Int) {
+  largest = List.filled_by(signals[0].size, at => {
+    signals.map(signal => Int(signal[at]).abs()).max() else panic("there's a phase")
+  })
+
+  size = largest.max() else panic("there's a sample")
+  (size, largest.find(size) else panic("it's one of them"))
+}
+
+fn Recording.peak_link(self, signals: [List<i16>]) -> Text {
+  (size, at) = peak_of(signals)
+  "<a href='#at-{at}'>{@amps(size)} A at {@ms(at)} ms</a>"
+}
+
+fn Recording.rows(self) -> List<Text> {
+  List.filled_by(@length(), at => {
+    cells = @signals.map(signal => "{signal[at]},{@amps(signal[at])}")
+    "{at},{@ms(at)},{cells.join(",")}"
+  })
+}
+
+// The plot is 1000 by 180, at (6, 26), and reaches to plus and minus the whole capture's peak.
+fn Recording.reach(self) -> Int { max(peak_of(@signals).0, 1) }
+
+fn Recording.x(self, at: Int) -> Text { (6.0 + F64(1000 * at) / F64(@length() - 1)).to_fixed(1) }
+
+fn Recording.y(self, sample: Int) -> Text {
+  (26.0 + F64(90 * (@reach() - sample)) / F64(@reach())).to_fixed(1)
+}
+
+// The text between each `opening` and the next `closing`.
+fn all_between(text: Str, opening: Str, closing: Str) -> List<Text> {
+  text.split_text(opening).list()[1..].map(rest => copy rest.cut_text(closing).0)
+}
+
+fn Recording.check_sketch(self, svg: Str, phases: [Int]) {
+  expect between(svg, "<title>", "<") == "Current in {phases.map(at => names[at]).join(", ")}"
+  expect all_between(svg, `points="`, `"`) == phases.map(phase => {
+    List.filled_by(@length(), at => "{@x(at)},{@y(@signals[phase][at])}").join(" ")
+  })
+
+  expect all_between(svg, "<circle ", " r=") == phases.map(phase => {
+    at = peak_of([@signals[phase]]).1
+    "cx=\"{@x(at)}\" cy=\"{@y(@signals[phase][at])}\""
+  })
+
+  lines = all_between(svg, "<line ", " stroke")
+  expect lines == [
+    `x1="6" x2="1006" y1="116.0" y2="116.0"`,
+    "x1=\"{@x(@pre_trigger)}\" x2=\"{@x(@pre_trigger)}\" y1=\"26\" y2=\"206\"",
+  ]
+
+  labels = all_between(svg, "<text ", "</text>").map(label => between(label, ">", "<"))
+  (top, bottom) = (@amps(@reach()), @amps(-@reach()))
+  expect labels == ["{top} A", "{bottom} A", "{@ms(0)} ms", "{@ms(@length() - 1)} ms"]
+}
+
+fn Recording.check_trip_page(self, body: Str) {
+  expect between(body, "<h1>", "</h1>") == "Trip of pump at {tripped_at}"
+  expect all_between(body, "<dd>", "</dd>")[..4] == [
+    @peak_link(@signals),
+    "{@amps(32_768)} A",
+    "{@length()} per phase, {@period_ns} ns apart",
+    "<a href=\"#at-{@pre_trigger}\">Position {@pre_trigger}</a>",
+  ]
+
+  sections = all_between(body, "<h2>Phase ", "<h2>")
+  expect sections.size == @signals.size
+  var headings: List<Text> = ["Position", "From trigger (ms)"]
+  for phase, section in sections {
+    expect section.starts_with("{names[phase]}</h2>")
+    expect between(section, "<p>Peak ", "</p>") == @peak_link([@signals[phase]])
+    @check_sketch(section, [phase])
+    headings.append(["{names[phase]} (Q15)", "{names[phase]} (A)"])
+  }
+
+  expect all_between(body, "<th>", "</th>") == headings
+  expect table_rows(body) == @rows()
+  expect all_between(body, "<tr id='at-", ">") == List.filled_by(@length(), at => {
+    if at == @pre_trigger { "{at}' class='trigger'" } else { "{at}'" }
+  })
+}
+
+fn Recording.check_comparison(self, body: Str) {
+  @check_sketch(between(body, "<svg", "</svg>"), List.filled_by(@signals.size, at => Int(at)))
+
+  // Each row begins with the color of its phase's line, and no two have the same.
+  colors = all_between(body, "<polyline ", "/>").map(line => between(line, `stroke="`, `"`))
+  expect Set.of(colors).size == @signals.size
+  rows = table_rows(body)
+  expect rows.map(row => between(row, "fill='", "'")) == colors
+
+  expect rows.map(row => between(row, "</svg> ", "\n")) == List.filled_by(@signals.size, phase => {
+    signal = @signals[phase]
+    (size, at) = peak_of([signal])
+    in_order = signal.sorted()
+    levels = [in_order[0], in_order[signal.size - 1], signal[@pre_trigger]]
+    "{names[phase]},{@amps(size)},{@ms(at)},{levels.map(level => @amps(level)).join(",")}"
+  })
+}
+
+fn Recording.check_csv(self, body: Str) {
+  headings = names[..@signals.size].map(name => "{name}_q15,{name}_amps").join(",")
+  expect body.lines().join("\n") == "position,offset_ms,{headings}\n{@rows().join("\n")}"
+}
+
+fn Recording.check(self) {
+  with_server(() => {
+    admin = log_in("admin")
+    expect admin.post("/drives", "name=pump&pre_trigger={@pre_trigger}", :form).status() == 303
+    id = upload(issue_key(admin, "pump"), @file())
+
+    link = "<a href=\"/trips/{id}\">{tripped_at}</a>"
+    expect table_rows(admin.get("/trips").body)
+      == ["{link},pump,{@length()},{@amps(peak_of(@signals).0)}"]
+    @check_trip_page(admin.get("/trips/{id}").body)
+    @check_comparison(admin.get("/trips/{id}/compare").body)
+    @check_csv(admin.get("/trips/{id}/samples.csv").body)
+    expect admin.get("/trips/{id}/capture.json").body == @file()
+  })
+}
+
+test "the pages agree with the model, wherever the peak is" {
+  signals: List<List<i16>> = each(
+    // It's in the last phase, and short of the full scale.
+    [[1, -2, 3, 0, 2], [-40, 50, 10, 20, 30], [600, 100, -200, -700, 300]],
+    // A later phase reaches it first, with the other sign.
+    [[0, 5, 0, 9, 9], [1, -9, 2, 3, -9]],
+    // -32768 beats 32767.
+    [[32_767, 0, 0, 0, 0], [0, 0, 0, 0, -32_768]],
+    [[0, 0, 0, 0, 0]],
+  )
+
+  Recording { signals, pre_trigger: 3, write_index: 4, full_scale: 47.3, period_ns: 125 }.check()
+}
+
+type PhaseCount = Int where 1 <= it <= 6
+
+// One sample of each phase, for each moment.
+type Moments = List<[i16; 6]> where 3 <= it.size <= 12
+
+test "the pages agree with the model, for any short capture" (
+  moments: Moments,
+  phase_count: PhaseCount,
+  trigger: u8,
+  start: u8,
+  full_scale: FullScale,
+  period_ns: Nanoseconds,
+) {
+  recording = Recording {
+    signals: List.filled_by(phase_count, phase => moments.map(samples => samples[phase])),
+    pre_trigger: 1 + trigger % (moments.size - 2),
+    write_index: start % moments.size,
+    full_scale,
+    period_ns,
+  }
+
+  recording.check()
+}
