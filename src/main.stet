@@ -54,7 +54,10 @@ const store_options = saved_state.Options {
   files: attachments.Options { max_bytes_per_owner: 16 << 30 },  // for each drive
 }
 
-fn main() {
+fn main() { serve(store_options) }
+
+// Tests pass smaller quotas.
+fn serve(options: saved_state.Options) {
   system.private_file_modes()  // so that this machine's other users can't read what it saves
   host = settings.host("HOST") else "127.0.0.1"
   port = settings.port("PORT") else 8080
@@ -62,7 +65,7 @@ fn main() {
 
   // Check the settings first, since opening the data may upgrade it, and that can't be undone.
   http_config.validate(host)
-  with saved_state.Store = saved_state_disk.open(database, store_options) {
+  with saved_state.Store = saved_state_disk.open(database, options) {
     members.add_admin_from_env("ADMIN_NAME", "ADMIN_PASSWORD", database, role: admin_role)
     cores.each(config.core_count(port), _ => {
       http.serve(

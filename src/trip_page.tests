@@ -62,6 +62,10 @@ test "whatever fails, an accepted trip is kept whole, and a retry doesn't store 
       if reply.end is :status(201) { expect saved.has(reply.text_at("id")) }
     }
 
+    // Only an upload whose outcome the drive wasn't told may or may not have been stored.
+    rejected = replies.count(reply => reply.end is :status(400..=499 | 507))
+    expect saved.size <= 2 - rejected
+
     ids = files.map(file => pump.post("/api/trips", file).text_at("id"))
     power_loss()
     start([])

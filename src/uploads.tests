@@ -1,5 +1,5 @@
 import tasks
-import server/scenarios { anonymous, count_files_containing, wait }
+import server/scenarios { anonymous, count_files_containing, set_disk_fault, wait }
 import ./examples { example_at, example_file }
 import ./scenes { add_drive, issue_key, listed, log_in, with_server }
 
@@ -54,6 +54,27 @@ test "a rejected upload stores nothing" {
       expect reply.status() == 400 and reply.contains(word)
       expect listed(admin, "").is_empty() and count_files_containing(marker) == 0
     }
+  })
+}
+
+test "a file over 16 MiB stores nothing" {
+  with_server(() => {
+    admin = log_in("admin")
+    reply = add_drive(admin, "pump").post("/api/trips", example_file.pad_end(16 * 1024 * 1024 + 1))
+    expect reply.status() == 413
+    expect listed(admin, "").is_empty() and count_files_containing(marker) == 0
+  })
+}
+
+test "an upload that a full disk rejects stores nothing, and can be sent again" {
+  with_server(() => {
+    admin = log_in("admin")
+    pump = add_drive(admin, "pump")
+    set_disk_fault(:full)
+    expect pump.post("/api/trips", example_file).status() == 507
+    set_disk_fault(:ok)
+    expect listed(admin, "").is_empty() and count_files_containing(marker) == 0
+    expect pump.post("/api/trips", example_file).status() == 201
   })
 }
 
