@@ -3,6 +3,7 @@ import tasks
 import server/access_test { Customer }
 import server/request_search
 import server/scenarios { anonymous, count_files_containing, kill, start }
+import server/two_worlds
 import ./examples { example_at, example_file }
 import ./scenes {
   add_drive, add_engineer, between, issue_key, listed, log_in, upload, with_server, with_server_of,
@@ -48,6 +49,28 @@ fn set_up(name: Str) -> Customer {
 test "no route lets in a stranger, or lets an engineer or a drive do an admin's job" {
   set_time_limit(5m)
   access_test.run(with_server, set_up, [:shared("/*")])
+}
+
+// The other drive sends the same file, so it would learn of a repeat that wasn't its own.
+test "neither a stranger nor another drive can tell that a drive has tripped" {
+  set_time_limit(5m)
+  two_worlds.run(with_server, worlds => {
+    admin = log_in("admin")
+    (pump, fan) = (add_drive(admin, "pump"), add_drive(admin, "fan"))
+
+    // A server's first upload takes a few ms longer, and a trip's id has the time in it. This test
+    // isn't about timing, so both worlds get that upload over with.
+    _ = upload(fan, example_at("2027-02-04T00:00:00Z"))
+    _ = worlds.secretly(
+      owner: admin,
+      outsiders: [fan, anonymous()],
+      () => pump.post("/api/trips", example_file),
+    )
+
+    expect fan.post("/api/trips", example_file.replace(`"V"`, `"U"`)).status() == 400
+    _ = upload(fan, example_file)
+    worlds.also_get(["/trips?drive=pump"])
+  })
 }
 
 // This sends thousands of generated requests.
