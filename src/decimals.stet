@@ -24,16 +24,14 @@ pub inline fn quotient(dividend: Int, divisor: Int) -> Text {
   spec var places_left = max_places
   spec var to_come = remainder * (pow10(max_places) / divisor)
   printed.push('.')
-  spec start = printed
   while remainder > 0 {
     invariant 0 <= remainder < divisor and printed.bytes.has('.')
     invariant digits(printed) * divisor + remainder == dividend.abs() * denominator(printed)
     invariant places_left >= 0 and remainder * pow10(places_left) == to_come * divisor
-    invariant printed.size + places_left == start.size + max_places
-      and start.bytes.is_prefix_of(printed)
     invariant remainder > 0 or '1' <= printed[printed.size - 1] <= '9'
     decreases places_left
 
+    // With no places left, the remainder would be a multiple of the divisor, and so 0.
     prove places_left > 0
     digit = remainder * 10 / divisor
     printed.push(u8('0' + digit))
