@@ -33,7 +33,8 @@
 - A new pre-trigger count applies only to later uploads. Drives and trips can't be renamed or removed.
 - Two uploads are the same trip only if their bytes are the same.
 - Fields of an upload that the server doesn't know are ignored, but stay in the raw file.
-- Each drive may store 16 GiB of raw files, or 100,000 of them. Past that, its uploads are rejected.
+- Each drive may store 16 GiB of raw files, or 100,000 of them. Past that, its uploads are rejected,
+  even with a new key, but a file that it has already stored still gets its trip's id.
 - A peak is shown without a sign, so a sample of -32768 gives a peak of exactly the full scale. If
   several phases reach it, the earliest sets its time.
 - Amps and times are printed without trailing zeros.

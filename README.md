@@ -35,7 +35,8 @@ With `KEY` set to the key of a drive whose pre-trigger count is 2:
 
 A new trip gets 201 and `{"id": …}`. The same file from the same drive gets 200 and the same id, so
 it's safe to retry. A bad file gets 400 with an `error` code and a `message`, a bad key gets 401, and
-a file over 16 MiB gets 413.
+a file over 16 MiB gets 413. A drive that has used up its quota gets 403 for bytes or 507 for files,
+and a full disk is 507 too.
 
 ## Pages
 
@@ -49,20 +50,40 @@ a file over 16 MiB gets 413.
 
 ## How far it's checked
 
-**Proved,** for every input on which the function returns:
-- Unwinding puts buffer sample (write index + i) modulo the length at position i, in every phase.
-  The drive's trigger sample lands at the pre-trigger count, with samples on both sides of it. A
-  parsed file is unwound if it fits the drive, and otherwise refused (src/capture.stet).
-- The text for a sample's amps is a signed decimal that's exactly sample × full scale ÷ 32768
-  (src/amps.stet).
-- A phase's or a capture's peak is its largest absolute sample, at the first position that reaches
-  it (src/peak.stet). A position's time is its distance from the trigger times the sample period.
+### Proved
 
-**Checked on every change** (src/state.stet): a trip is added only with its own drive's key, together
-with its capture, and is never edited or removed. A drive has one trip for each file. Only an admin
-changes a drive.
+Printing a number is proved to finish without a panic. The other claims about a function cover the
+calls that return.
 
-**Only tested:** reading the JSON; that the pages and the CSV put those values in the right places;
-how times are printed; the sketches; the list's filters; who may use each route; that a rejected
-upload leaves nothing behind; and that an accepted one survives crashes, power loss and a full disk.
-test/largest.py checks the largest capture against Python's decimals on the built server.
+| What's proved | Where the proof stops |
+|-|-|
+| Unwinding puts buffer sample (write index + i) modulo the length at position i, in every phase. The drive's trigger sample lands at the pre-trigger count, with samples on both sides of it. A file is unwound if it fits the drive, and otherwise refused (src/capture.stet). | It starts from a parsed file. |
+| The text for a sample's amps is exactly sample × full scale ÷ 32768, and that for its time is exactly its distance from the trigger times the sample period. Neither has a zero or a point that could be left out (src/amps.stet, src/capture.stet, src/decimals.stet). | It doesn't say which number a page asks for. Dates aren't covered. |
+| A phase's or a capture's peak is its largest absolute sample, at the first position that reaches it (src/peak.stet). | It doesn't say which peak a page shows. |
+| Every point of a sketch is within its axes. A thinned sketch keeps the first and last sample, and within a column's width of each sample it keeps one as high and one as low (src/sketch.stet). | It's about positions and samples, and not about the SVG's coordinates. |
+| An upload stores the drive's file unwound at that drive's pre-trigger count, or finds the trip that the drive already has with the same hash. A repeat or a refusal changes no drive, trip or capture, and a sound file with the drive's key isn't refused (`add_trip` in src/uploads.stet). | It covers the change to the store. The limits on size and quota, and keeping or deleting the raw file, are outside it. |
+| Whatever the route, a trip is stored together with its capture, and neither is edited or removed. The trip has that capture's length, full scale and peak, and the server's time of receipt, and its trigger is at its drive's pre-trigger count. Only an admin changes a drive, and nobody removes one (src/state.stet). | These are about each change, so rows that are already saved aren't looked at again. |
+| Whatever the route, a trip is only added if `has_key` accepts the caller for its drive (src/state.stet). | That `has_key` accepts just the drive's own key is only tested. |
+| Every route needs a credential, apart from `/`, `/login` and `/healthz`. A route that writes is for admins, apart from uploading, signing in or out, and changing your password (src/main.stet). | It doesn't say which kind of credential, so it's only tested that a drive's key opens no page. It doesn't cover what `/healthz` writes, which is nothing. |
+
+The proofs about the store and the routes assume that the server library does what it says, as when
+it finds a row or a caller's role. No change skips them.
+
+### Checked at run time
+
+The rules in src/state.stet also guard every change, and a unique index refuses a second trip with
+the same drive and hash. A value that's read from a request is checked against its type's limits.
+
+### Only tested
+
+- Reading the JSON, and that the list, the trip's page, the comparison, the sketches and the CSV put
+  the right values in the right places. src/model.tests compares them with a plain model, on
+  generated captures of up to 12 samples. test/largest.py checks the largest capture's table, peak
+  and downloads against Python's decimals, on the built server.
+- The list's order and filters, and how dates are shown.
+- Signing in, issuing and revoking keys, and which pages an engineer or a drive may open.
+- That neither a stranger nor another drive can tell from a reply that a drive has tripped. That
+  leaves out how long a reply takes, which also shows in a new trip's id.
+- That a rejected upload leaves no file behind, whether it's bad, too large, without the right key,
+  past its quota or on a full disk. The quotas are tested at a smaller size.
+- That an accepted upload survives crashes, power loss and a full disk.
