@@ -52,7 +52,7 @@ and a full disk is 507 too.
 
 ### Proved
 
-Printing a number is proved to finish without a panic. The other claims about a function cover the
+Printing amps or a time is proved to finish without a panic. Other claims about a function cover the
 calls that return.
 
 | What's proved | Where the proof stops |
