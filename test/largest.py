@@ -26,8 +26,8 @@ browser = urllib.request.build_opener(
 drive = urllib.request.build_opener(urllib.request.ProxyHandler({}))
 
 
-def start():
-    environment = dict(os.environ, ADMIN_NAME="admin", ADMIN_PASSWORD=PASSWORD)
+def start(**settings):
+    environment = dict(os.environ, ADMIN_NAME="admin", ADMIN_PASSWORD=PASSWORD, **settings)
     server = subprocess.Popen([os.environ["PROGRAM"]], env=environment, stdout=subprocess.PIPE)
     assert server.stdout.readline().startswith(b"ready")
     return server
@@ -90,7 +90,9 @@ try:
 
     server.kill()
     server.wait()
-    server = start()
+
+    # This is too little memory to build the trip's page or its CSV before sending it.
+    server = start(STET_MEMORY="128M")
 
     assert "<p>1 trip</p>" in browse("/trips")
     assert browse(f"{trip}/capture.json") == file
