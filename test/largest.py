@@ -18,6 +18,7 @@ LENGTH, PHASES, MAX_FILE_BYTES = 262_144, "UVWXYZ", 16 << 20
 WRITE_INDEX, PRE_TRIGGER, PERIOD_NS = 200_000, 100_000, 999_999_999
 FULL_SCALE = "99999.999999999"
 PASSWORD = "a-long-password"
+SLOW_READERS = 6
 
 decimal.getcontext().prec = 60
 decimal.getcontext().traps[decimal.Inexact] = True
@@ -44,6 +45,15 @@ def upload(key, file):
     headers = {"authorization": f"Bearer {key}", "content-type": "application/json"}
     request = urllib.request.Request(os.environ["URL"] + "/api/trips", file.encode(), headers)
     return json.load(drive.open(request, timeout=120))["id"]
+
+
+def check_slow_readers(path, key, other_file):
+    """Readers who pause partway through a reply hold up nobody, and still get all of it."""
+    paused = [browser.open(os.environ["URL"] + path, timeout=120) for _ in range(SLOW_READERS)]
+    whole = browse(path)
+    upload(key, other_file)
+    for reader in paused:
+        assert reader.read().decode() == whole
 
 
 def plain(number):
@@ -95,13 +105,20 @@ try:
     server = start(STET_MEMORY="128M")
 
     assert "<p>1 trip</p>" in browse("/trips")
-    assert browse(f"{trip}/capture.json") == file
-    assert browse(f"{trip}/samples.csv").splitlines()[1:] == rows
-    assert browse(f"{trip}/compare").count("<polyline") == len(PHASES)
     page = browse(trip)
     assert re.search("Peak current</dt><dd><a [^>]*>([^<]*)", page)[1] == peak
     shown = re.findall("<tr id[^>]*><td>(.*)</td></tr>", page)
     assert [row.replace("</td><td>", ",") for row in shown] == rows
+
+    # This follows the page's links, so it covers any view or download that's added later.
+    linked = re.findall(f'href="({trip}/[^"]*)"', page)
+    assert len(linked) >= 3
+    for at, path in enumerate([trip] + linked):
+        check_slow_readers(path, key, file.replace("08:00:00Z", f"09:00:{at:02}Z"))
+
+    assert browse(f"{trip}/capture.json") == file
+    assert browse(f"{trip}/samples.csv").splitlines()[1:] == rows
+    assert browse(f"{trip}/compare").count("<polyline") == len(PHASES)
 
     server.terminate()
     assert server.wait(20) == 0
