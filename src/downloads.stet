@@ -2,7 +2,7 @@
 import csv
 import error
 import server/attachments
-import server/http { Request, Response, SignedIn }
+import server/http { Request, SignedIn }
 import server/sheets
 import server/verbs { Verbs }
 import ./amps
@@ -10,21 +10,26 @@ import ./capture { Capture }
 import ./state { database }
 
 pub fn add_routes(edit router: http.Router<Text>) {
-  router.with(http.Options { cpu: 5s }, group => group.read("GET /trips/:id/samples.csv", samples))
+  router.stream("GET /trips/:id/samples.csv", send_samples)
   router.stream("GET /trips/:id/capture.json", send_raw_file)
 }
 
-fn samples(_: SignedIn<Text>, request: Request, id: Str) -> Response {
-  database.read(request, state => {
-    (trip, unwound) = state.trip_with_capture(id)
-    sheets.download("{trip.drive}-{id}.csv", sheet_of(unwound))
+// The file can run to tens of megabytes, so it's sent a row at a time. Each cell is a number, or a
+// heading that starts with a letter or a digit, so none can run as a formula in a spreadsheet.
+fn send_samples(_: SignedIn<Text>, edit out: http.Stream, request: Request, id: Str) {
+  (trip, unwound) = database.read(request, state => state.trip_with_capture(id))
+  download = http.bytes(200, sheets.content_type, []).as_attachment("{trip.drive}-{id}.csv")
+  out.send_with(download, to => {
+    var sheet = csv.Writer.for_programs(',')
+    write_headings(edit sheet, unwound)
+    for position in 0..unwound.length {
+      write_row(edit sheet, unwound, position)
+      to.add(sheet.take_text())
+    }
   })
 }
 
-// Each cell is a number, or a heading that starts with a letter or a digit, so none can run as a
-// formula in a spreadsheet.
-fn sheet_of(unwound: Capture) -> csv.Writer {
-  var sheet = csv.Writer.for_programs(',')
+fn write_headings(edit sheet: csv.Writer, unwound: Capture) {
   sheet.write_cell("position")
   sheet.write_cell("offset_ms")
   for phase in unwound.phases {
@@ -33,19 +38,18 @@ fn sheet_of(unwound: Capture) -> csv.Writer {
   }
 
   sheet.end_row()
-  for position in 0..unwound.length {
-    sheet.write_cell("{position}")
-    sheet.write_cell(unwound.offset_text(position))
-    for phase in unwound.phases {
-      sample = phase.samples[position]
-      sheet.write_cell("{sample}")
-      sheet.write_cell(amps.text(sample, unwound.full_scale))
-    }
+}
 
-    sheet.end_row()
+fn write_row(edit sheet: csv.Writer, unwound: Capture, position: Size) {
+  sheet.write_cell("{position}")
+  sheet.write_cell(unwound.offset_text(position))
+  for phase in unwound.phases {
+    sample = phase.samples[position]
+    sheet.write_cell("{sample}")
+    sheet.write_cell(amps.text(sample, unwound.full_scale))
   }
 
-  sheet
+  sheet.end_row()
 }
 
 fn send_raw_file(_: SignedIn<Text>, edit out: http.Stream, request: Request, id: Str) {
