@@ -124,3 +124,16 @@ test "an upload on a slow link gets through, unless its key is revoked meanwhile
     expect listed(admin, "").size == 1 and count_files_containing(marker) == 1
   })
 }
+
+// A dip in the supply trips many drives at once, and a drive may not stay up to hear the reply.
+test "a whole file is stored even if the server is busy and its drive hangs up" {
+  with_server(() => {
+    admin = log_in("admin")
+    hasty = add_drive(admin, "pump").with_timeout(1s)
+    set_disk_fault(:slow(1s))
+    _ = tasks.map_index(600, n => hasty.post("/api/trips", example_file.replace("16384", "{n}")))
+    set_disk_fault(:ok)
+    wait(1m)
+    expect listed(admin, "").size == 600
+  })
+}
