@@ -32,6 +32,8 @@
 - A drive's name has 1 to 64 letters, digits, hyphens or underscores, and its case matters.
 - A new pre-trigger count applies only to later uploads. Drives and trips can't be renamed or removed.
 - Two uploads are the same trip only if their bytes are the same.
+- A file that has all arrived is stored even if its drive hangs up, unless it has to wait over 30 s
+  for its turn on a busy server.
 - Fields of an upload that the server doesn't know are ignored, but stay in the raw file.
 - Each drive may store 16 GiB of raw files, or 100,000 of them. Past that, its uploads are rejected,
   even with a new key, but a file that it has already stored still gets its trip's id.

@@ -19,6 +19,7 @@ pub fn add_routes(edit router: http.Router<Text>) {
     caller_kinds: ["team_key"],
     max_body: max_file_bytes,
     cpu: 2s,
+    slow: :finish,  // A drive may hang up once its file is sent, and never send it again.
     ignores_unknown_names: true,
   }
 
