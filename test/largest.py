@@ -12,6 +12,7 @@ import random
 import re
 import subprocess
 import time
+import urllib.error
 import urllib.request
 
 LENGTH, PHASES, MAX_FILE_BYTES = 262_144, "UVWXYZ", 16 << 20
@@ -45,6 +46,15 @@ def upload(key, file):
     headers = {"authorization": f"Bearer {key}", "content-type": "application/json"}
     request = urllib.request.Request(os.environ["URL"] + "/api/trips", file.encode(), headers)
     return json.load(drive.open(request, timeout=120))["id"]
+
+
+def check_refused(key, bad_file):
+    try:
+        upload(key, bad_file)
+    except urllib.error.HTTPError as refusal:
+        assert refusal.code == 400, (refusal.code, bad_file[:60])
+    else:
+        assert False, bad_file[:60]
 
 
 def check_slow_readers(path, key, other_file):
@@ -97,6 +107,8 @@ try:
         ids = set(pool.map(lambda _: upload(key, file), range(4)))
     assert len(ids) == 1
     trip = f"/trips/{ids.pop()}"
+
+    check_refused(key, '{"note":' + "[" * 8_000_000 + "]" * 8_000_000 + ',"write_index":"x"}')
 
     server.kill()
     server.wait()
