@@ -48,6 +48,16 @@ def upload(key, file):
     return json.load(drive.open(request, timeout=120))["id"]
 
 
+def largest_bad_files():
+    """Each has a value that fills the file, in one of several shapes and places, and then a flaw."""
+    shapes = [("[", "]"), ('{"":', "}"), ('["]\\"]",', "]"), ("0,", ""), ("[],", ""), ('"",', "")]
+    places = ['{"note":[%s]', '{"phases":[%s]', '{"phases":[{"name":"U","samples":[%s]}]']
+    for opening, closing in shapes:
+        count = (MAX_FILE_BYTES - 100) // len(opening + closing)
+        for place in places:
+            yield place % (opening * count + "0.5" + closing * count) + ',"write_index":"x"}'
+
+
 def check_refused(key, bad_file):
     try:
         upload(key, bad_file)
@@ -108,7 +118,8 @@ try:
     assert len(ids) == 1
     trip = f"/trips/{ids.pop()}"
 
-    check_refused(key, '{"note":' + "[" * 8_000_000 + "]" * 8_000_000 + ',"write_index":"x"}')
+    for bad_file in largest_bad_files():
+        check_refused(key, bad_file)
 
     server.kill()
     server.wait()
