@@ -137,3 +137,28 @@ test "a whole file is stored even if the server is busy and its drive hangs up" 
     expect listed(admin, "").size == 600
   })
 }
+
+fn check_stored_or_refused(contents: [u8]) {
+  with_server(() => {
+    admin = log_in("admin")
+    reply = add_drive(admin, "pump").call_with_bytes("POST", "/api/trips", contents)
+    if reply.status() == 201 {
+      id = reply.text_at("id")
+      expect listed(admin, "") == [id] and admin.get("/trips/{id}").body.ends_with("</main>")
+      expect admin.get("/trips/{id}/capture.json").bytes() == contents
+    } else {
+      expect reply.status() == 400
+      expect listed(admin, "").is_empty() and count_files_containing(marker) == 0
+    }
+  })
+}
+
+test "any file is stored and shown, or else gets 400 and stores nothing" (file: CaptureFile) {
+  check_stored_or_refused(json.encode(file).bytes)
+}
+
+test "so is a real file with any one of its bytes changed" (at: u8, byte: u8) {
+  var contents = copy example_file.bytes
+  contents[at % contents.size] = byte
+  check_stored_or_refused(contents)
+}
