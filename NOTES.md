@@ -34,7 +34,8 @@
 - Two uploads are the same trip only if their bytes are the same.
 - A file that has all arrived is stored even if its drive hangs up, unless it has to wait over 30 s
   for its turn on a busy server.
-- Fields of an upload that the server doesn't know are ignored, but stay in the raw file.
+- Fields of an upload that the server doesn't know are ignored, but stay in the raw file. A file
+  that nests more than 10,000 levels deep is rejected.
 - Each drive may store 16 GiB of raw files, or 100,000 of them. Past that, its uploads are rejected,
   even with a new key, but a file that it has already stored still gets its trip's id.
 - A peak is shown without a sign, so a sample of -32768 gives a peak of exactly the full scale. If

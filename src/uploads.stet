@@ -8,11 +8,15 @@ import server/http { Request, Response, SignedIn }
 import server/saved_state { Tx }
 import server/verbs { Verbs }
 import ./capture { CaptureFile, Flaw, max_phases, max_samples }
+import ./nesting
 import ./peak
 import ./state { database, DriveName, has_key, State, Trip }
 
 // This leaves ten bytes for each sample of the largest capture.
 const max_file_bytes = 16 << 20
+
+// A capture needs 4 levels. Finding where a bad file is wrong takes memory for each one.
+const max_depth = 10_000
 
 pub fn add_routes(edit router: http.Router<Text>) {
   options = http.Options {
@@ -20,7 +24,6 @@ pub fn add_routes(edit router: http.Router<Text>) {
     max_body: max_file_bytes,
     cpu: 2s,
     slow: :finish,  // A drive may hang up once its file is sent, and never send it again.
-    ignores_unknown_names: true,
   }
 
   router.with(options, group => group.write("POST /api/trips", upload))
@@ -28,7 +31,8 @@ pub fn add_routes(edit router: http.Router<Text>) {
 
 data Receipt is Json { id: Text }
 
-fn upload(caller: SignedIn<Text>, body: http.Body, file: CaptureFile) -> Response {
+fn upload(caller: SignedIn<Text>, body: http.Body) -> Response {
+  file = read_file(body.bytes)
   team = api_keys.team_of(database.members(), caller) else fail error.new(401, code: "key_revoked")
   drive = DriveName.of(team) else panic("keys are only issued for drives")
 
@@ -46,6 +50,18 @@ fn upload(caller: SignedIn<Text>, body: http.Body, file: CaptureFile) -> Respons
       :repeated(id) => http.json_of(200, Receipt { id })
     },
   )
+}
+
+// As a handler's input, a bad file would be searched for all of its problems. That takes up to six
+// times as long, and the reply only names the first.
+fn read_file(contents: [u8]) -> CaptureFile {
+  if nesting.depth(contents) > max_depth {
+    fail error.bad_request("a file nests at most {max_depth} levels deep", code: "too_deep")
+  }
+
+  json.decode<CaptureFile>(contents) catch problem {
+    fail problem.copy_path_to(error.bad_request(problem.reason_as_sentence()))
+  }
 }
 
 // Each case has the trip's id.

@@ -57,6 +57,22 @@ test "a rejected upload stores nothing" {
   })
 }
 
+// The example, with a field that the server doesn't know, which makes it this many levels deep.
+fn example_nested(levels: Int) -> Text {
+  note = "{"[".repeat(levels - 1)}{"]".repeat(levels - 1)}"
+  example_file.replace(`"phases"`, "\"note\":{note},\"phases\"")
+}
+
+test "a file may nest 10,000 levels deep, and no more" {
+  with_server(() => {
+    pump = add_drive(log_in("admin"), "pump")
+    refused = pump.post("/api/trips", example_nested(10_001))
+    expect refused.status() == 400 and refused.text_at("error") == "too_deep"
+    expect count_files_containing(marker) == 0
+    expect pump.post("/api/trips", example_nested(10_000)).status() == 201
+  })
+}
+
 test "a file over 16 MiB stores nothing" {
   with_server(() => {
     admin = log_in("admin")
