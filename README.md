@@ -62,6 +62,7 @@ calls that return.
 | A phase's or a capture's peak is its largest absolute sample, at the first position that reaches it (src/peak.stet). | It doesn't say which peak a page shows. |
 | Every point of a sketch is within its axes. A thinned sketch keeps the first and last sample, and within a column's width of each sample it keeps one as high and one as low (src/sketch.stet). | It's about positions and samples, and not about the SVG's coordinates. |
 | An upload stores the drive's file unwound at that drive's pre-trigger count, or finds the trip that the drive already has with the same hash. A repeat or a refusal changes no drive, trip or capture, and a sound file with the drive's key isn't refused (`add_trip` in src/uploads.stet). | It covers the change to the store. The limits on size and quota, and keeping or deleting the raw file, are outside it. |
+| Looking up a trip by its id gives that trip and its own capture, and a stored trip isn't reported missing (src/state.stet). | It doesn't say which id a page asks for. The raw file is looked up separately. |
 | Whatever the route, a trip is stored together with its capture, and neither is edited or removed. The trip has that capture's length, full scale and peak, and the server's time of receipt, and its trigger is at its drive's pre-trigger count. Only an admin changes a drive, and nobody removes one (src/state.stet). | These are about each change, so rows that are already saved aren't looked at again. |
 | Whatever the route, a trip is only added if `has_key` accepts the caller for its drive (src/state.stet). | That `has_key` accepts just the drive's own key is only tested. |
 | Every route needs a credential, apart from `/`, `/login` and `/healthz`. A route that writes is for admins, apart from uploading, signing in or out, and changing your password (src/main.stet). | It doesn't say which kind of credential, so it's only tested that a drive's key opens no page. It doesn't cover what `/healthz` writes, which is nothing. |

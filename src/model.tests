@@ -2,11 +2,11 @@
 // model starts from the signal in time order, and calls none of the server's own functions.
 import decimal
 import json
-import server/scenarios
+import server/scenarios { TestClient }
 import ./amps { FullScale }
 import ./capture { Nanoseconds }
 import ./examples { by_multiplying }
-import ./scenes { between, issue_key, log_in, table_rows, upload, with_server }
+import ./scenes { add_drive, between, issue_key, log_in, table_rows, upload, with_server }
 
 with scenarios
 
@@ -152,6 +152,13 @@ fn Recording.check_csv(self, body: Str) {
   expect body.lines().join("\n") == "position,offset_ms,{headings}\n{@rows().join("\n")}"
 }
 
+fn Recording.check_trip(self, reader: TestClient, id: Str) {
+  @check_trip_page(reader.get("/trips/{id}").body)
+  @check_comparison(reader.get("/trips/{id}/compare").body)
+  @check_csv(reader.get("/trips/{id}/samples.csv").body)
+  expect reader.get("/trips/{id}/capture.json").body == @file()
+}
+
 fn Recording.check(self) {
   with_server(() => {
     admin = log_in("admin")
@@ -161,10 +168,7 @@ fn Recording.check(self) {
     link = "<a href=\"/trips/{id}\">{tripped_at}</a>"
     expect table_rows(admin.get("/trips").body)
       == ["{link},pump,{@length()},{@amps(peak_of(@signals).0)}"]
-    @check_trip_page(admin.get("/trips/{id}").body)
-    @check_comparison(admin.get("/trips/{id}/compare").body)
-    @check_csv(admin.get("/trips/{id}/samples.csv").body)
-    expect admin.get("/trips/{id}/capture.json").body == @file()
+    @check_trip(admin, id)
   })
 }
 
@@ -180,6 +184,20 @@ test "the pages agree with the model, wherever the peak is" {
   )
 
   Recording { signals, pre_trigger: 3, write_index: 4, full_scale: 47.3, period_ns: 125 }.check()
+}
+
+test "each trip shows its own samples, though another has the same drive and time" {
+  signals: List<List<i16>> = [[1, 2, 3, 4], [-50, 60, 70, 80, 90], [700, -800, 0, 0]]
+  recordings = signals.map(signal => {
+    Recording { signals: [signal], pre_trigger: 2, write_index: 1, full_scale: 50, period_ns: 125 }
+  })
+
+  with_server(() => {
+    admin = log_in("admin")
+    pump = add_drive(admin, "pump")
+    ids = recordings.map(recording => upload(pump, recording.file()))
+    for at, recording in recordings { recording.check_trip(admin, ids[at]) }
+  })
 }
 
 type PhaseCount = Int where 1 <= it <= 6

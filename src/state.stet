@@ -64,6 +64,15 @@ pub State is store.Tables
 
 // Fails with 404 if there's no such trip.
 pub fn State.trip_with_capture(self, id: Str) -> (Trip, Capture) {
+  // Nobody is shown another trip's samples.
+  claim if succeeds {
+    @trips.row(id) is some(its_trip)
+      and @captures.row(id) is some(its_capture)
+      and identical(result, (its_trip, its_capture))
+  }
+
+  claim if @trips.row(id) is not none { succeeds }
+
   trip = error.found(@trips.get(id))
   (trip, @captures.get(id) else panic("a trip and its capture are stored together"))
 }
