@@ -65,7 +65,7 @@ calls that return.
 | Looking up a trip by its id gives that trip and its own capture, and a stored trip isn't reported missing (src/state.stet). | It doesn't say which id a page asks for. The raw file is looked up separately. |
 | Whatever the route, a trip is stored together with its capture, and neither is edited or removed. The trip has that capture's length, full scale and peak, and the server's time of receipt, and its trigger is at its drive's pre-trigger count. Only an admin changes a drive, and nobody removes one (src/state.stet). | These are about each change, so rows that are already saved aren't looked at again. |
 | Whatever the route, a trip is only added if `has_key` accepts the caller for its drive (src/state.stet). | That `has_key` accepts just the drive's own key is only tested. |
-| Every route needs a credential, apart from `/`, `/login` and `/healthz`. A route that writes is for admins, apart from uploading, signing in or out, and changing your password (src/main.stet). | It doesn't say which kind of credential, so it's only tested that a drive's key opens no page. It doesn't cover what `/healthz` writes, which is nothing. |
+| Every route needs a credential, apart from `/`, `/login` and `/healthz`. A route that writes is for admins, apart from uploading, signing in or out, and changing your password (src/main.stet). | It doesn't say which kind of credential, so it's only tested that a drive's key opens no page, and that a new engineer isn't an admin. It doesn't cover what `/healthz` writes, which is nothing. |
 
 The proofs about the store and the routes assume that the server library does what it says, as when
 it finds a row or a caller's role. No change skips them.

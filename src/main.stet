@@ -25,27 +25,27 @@ import ./trip_list
 import ./trip_page
 import ./uploads
 
+// Every route but these needs a credential, wherever it's added.
+claim before http.Router.adds(_, route, _) {
+  route.entry is :credential | :staff
+    or route.text == "GET /"
+    or route.text == "GET /login"
+    or route.text == "POST /login"
+    or route.text == "GET /healthz"
+}
+
+// Only an admin may use a route that writes, apart from these.
+claim before http.Router.adds(_, route, _) {
+  route.entry is :staff
+    or not route.writes
+    or route.text == "POST /api/trips"
+    or route.text == "POST /login"
+    or route.text == "POST /logout"
+    or route.text == "POST /password"
+    or route.text == "GET /healthz"  // It only reads, but the library doesn't tell a proof so.
+}
+
 fn add_routes(edit router: http.Router<Text>) {
-  // Every route but these needs a credential, including any that's added later.
-  claim before http.Router.adds(_, route, _) {
-    route.entry is :credential | :staff
-      or route.text == "GET /"
-      or route.text == "GET /login"
-      or route.text == "POST /login"
-      or route.text == "GET /healthz"
-  }
-
-  // Only an admin may use a route that writes, apart from these.
-  claim before http.Router.adds(_, route, _) {
-    route.entry is :staff
-      or not route.writes
-      or route.text == "POST /api/trips"
-      or route.text == "POST /login"
-      or route.text == "POST /logout"
-      or route.text == "POST /password"
-      or route.text == "GET /healthz"  // It only reads, but the library doesn't tell a proof so.
-  }
-
   accounts.add_routes(edit router)
   people.add_routes(edit router)
   drives.add_routes(edit router)
