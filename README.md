@@ -60,7 +60,7 @@ calls that return.
 | Unwinding puts buffer sample (write index + i) modulo the length at position i, in every phase. The drive's trigger sample lands at the pre-trigger count, with samples on both sides of it. A file is unwound if it fits the drive, and otherwise refused (src/capture.stet). | It starts from a parsed file. |
 | The text for a sample's amps is exactly sample × full scale ÷ 32768, and that for its time is exactly its distance from the trigger times the sample period. Neither has a zero or a point that could be left out (src/amps.stet, src/capture.stet, src/decimals.stet). | It doesn't say which number a page asks for. Dates aren't covered. |
 | A phase's or a capture's peak is its largest absolute sample, at the first position that reaches it (src/peak.stet). | It doesn't say which peak a page shows. |
-| Every point of a sketch is within its axes. A thinned sketch keeps the first and last sample, and within a column's width of each sample it keeps one as high and one as low (src/sketch.stet). | It's about positions and samples, and not about the SVG's coordinates. |
+| Every point of a sketch is within its axes. A thinned sketch is in time order, keeps the first and last sample, and within a column's width of each sample it keeps one as high and one as low (src/sketch.stet). | It's about positions and samples, and not about the SVG's coordinates. It holds for any number of columns, so it's only tested that the plot has 1,000, and draws the positions that were kept. |
 | An upload stores the drive's file unwound at that drive's pre-trigger count, or finds the trip that the drive already has with the same hash. A repeat or a refusal changes no drive, trip or capture, and a sound file with the drive's key isn't refused (`add_trip` in src/uploads.stet). | It covers the change to the store. The limits on size and quota, and keeping or deleting the raw file, are outside it. |
 | Looking up a trip by its id gives that trip and its own capture, and a stored trip isn't reported missing (src/state.stet). | It doesn't say which id a page asks for. The raw file is looked up separately. |
 | Whatever the route, a trip is stored together with its capture, and neither is edited or removed. The trip has that capture's length, full scale and peak, and the server's time of receipt, and its trigger is at its drive's pre-trigger count. Only an admin changes a drive, and nobody removes one (src/state.stet). | These are about each change, so rows that are already saved aren't looked at again. |

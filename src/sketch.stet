@@ -77,6 +77,7 @@ fn trace_of(samples: [i16], axes: Axes, color: Str) -> Html {
 fn outline(samples: [i16], columns: Int) -> List<Int> {
   require not samples.is_empty(), columns >= 1
   claim every at in result { 0 <= at < samples.size }
+  claim result.is_sorted()
   claim result.has(0) and result.has(samples.size - 1)
 
   // No spike is hidden.
@@ -87,7 +88,8 @@ fn outline(samples: [i16], columns: Int) -> List<Int> {
   per_column = samples.size.ceil_div(columns)
   var positions = List<Int>()
   for start in 0..samples.size by per_column {
-    invariant every at in positions { 0 <= at < samples.size }
+    invariant every at in positions { 0 <= at < min(start, samples.size) }
+    invariant positions.is_sorted()
     invariant every at in 0..min(start, samples.size) {
       is_enclosed(samples, at, positions, per_column)
     }
