@@ -1,5 +1,6 @@
-import server/scenarios { anonymous }
-import ./scenes { add_engineer, between, log_in, with_server }
+import tasks
+import server/scenarios { anonymous, checkpoint }
+import ./scenes { add_engineer, between, log_in, table_rows, with_server }
 
 with scenarios
 
@@ -29,5 +30,25 @@ test "a new password needs the old one, and ends it" {
     expect ann.post("/password", "{change}=ann+password", :form).status() == 200
     expect anonymous().post("/login", "name=ann&password=ann+password", :form).status() == 401
     expect anonymous().post("/login", "name=ann&password=her+own+secret", :form).status() == 303
+  })
+}
+
+// The request search can't replay this route, since the id is only in a page's markup.
+test "only an engineer is removed, and only once" {
+  with_server(() => {
+    since = checkpoint()
+    admin = log_in("admin")
+    admin_id = between(since.log_lines().join("\n"), "app: ", " logged in")
+    ann = add_engineer(admin, "ann")
+    id = between(admin.get("/people").body, `action="/people/`, "/")
+
+    expect admin.post("/people/{admin_id}/remove", "", :form).status() == 403
+    expect ann.post("/people/{id}/remove", "", :form).status() == 403
+    replies = simulate(only: [], () => {
+      tasks.map_index(2, _ => admin.post("/people/{id}/remove", "", :form))
+    })
+
+    expect replies.map(reply => reply.status()).sorted() == [303, 404]
+    expect table_rows(admin.get("/people").body) == ["admin,Admin"]
   })
 }
