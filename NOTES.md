@@ -7,11 +7,20 @@
   trigger anywhere else is rejected, and never shifted to fit. If a drive is reconfigured, an admin
   has to change the setting here too, or its uploads are rejected until they do.
 - **Can a capture's phases have different full scales?** SPEC.md speaks of one full scale, and
-  defines the peak by samples and not by amps, so a capture has one for all of its phases.
+  defines the peak by samples and not by amps, so a capture has one for all of its phases. If
+  "the channel's" means each phase's, that's wrong: a full scale inside a phase is ignored like any
+  unknown field, so its amps would be shown at the capture's scale, with no warning.
+- **Do drives print their full scale from a float?** It may have 9 decimal places, so a file that
+  says 47.29999923706055 is rejected. Taking it would need wider numbers, since amps aren't rounded.
 - **Where do times come from?** SPEC.md doesn't say, so each upload gives the time of its trip and
   its sample period. Offsets are measured from the trigger, and dates are in UTC.
 - **Who may browse?** SPEC.md only gives drives a credential. Here engineers sign in too, and each
   of them sees every drive.
+- **How does an admin lose access?** Starting with a new `ADMIN_NAME` adds a second admin, but neither
+  can remove the other, and a new `ADMIN_PASSWORD` doesn't reset a password. So an admin who leaves
+  keeps their access. The alternative is a higher role, or a setting that names one to remove.
+- **May a drive learn anything of other drives from timing?** A server's first upload takes about
+  1 ms longer, so a drive could tell that none had tripped before it. Hiding that means padding replies.
 
 ## Rules that must always hold
 

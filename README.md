@@ -81,10 +81,13 @@ the same drive and hash. A value that's read from a request is checked against i
   the right values in the right places. src/model.tests compares them with a plain model, on
   generated captures of up to 12 samples. test/largest.py checks the largest capture's table, peak
   and downloads against Python's decimals, on the built server.
+- That slow readers of the largest capture hold up nobody, on a server with 128 MB of memory.
+- That a bad file gets 400, whether it's generated, damaged, deeply nested or as large as is allowed.
 - The list's order and filters, and how dates are shown.
 - Signing in, issuing and revoking keys, and which pages an engineer or a drive may open.
 - That neither a stranger nor another drive can tell from a reply that a drive has tripped. That
   leaves out how long a reply takes, which also shows in a new trip's id.
 - That a rejected upload leaves no file behind, whether it's bad, too large, without the right key,
   past its quota or on a full disk. The quotas are tested at a smaller size.
-- That an accepted upload survives crashes, power loss and a full disk.
+- That an accepted upload survives crashes, power loss and a full disk, and that a busy server stores
+  a whole file whose drive has hung up.
