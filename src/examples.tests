@@ -30,6 +30,11 @@ pub const example_file = `{"tripped_at":"2027-02-03T04:05:06Z","sample_period_ns
 // The same capture, from a trip at another time.
 pub fn example_at(time: Str) -> Text { example_file.replace("2027-02-03T04:05:06Z", time) }
 
+// A file with a full scale of 50 A, whose second phase, N, gives this JSON as its own.
+pub fn example_with_scale(own: Str) -> Text {
+  example_at("2027-01-07T08:00:00Z").replace(`"V"`, "\"N\",\"full_scale_amps\":{own}")
+}
+
 // Dividing by 2^15 is multiplying by 5^15 and moving the point 15 places. The full scale has 9
 // more.
 pub fn by_multiplying(level: Level, full_scale: FullScale) -> Text {

@@ -1,6 +1,6 @@
 import tasks
 import server/scenarios { anonymous, count_files_containing, set_disk_fault, wait }
-import ./examples { example_at, example_file }
+import ./examples { example_at, example_file, example_with_scale }
 import ./scenes { add_drive, issue_key, listed, log_in, with_server }
 
 with scenarios
@@ -53,6 +53,41 @@ test "a rejected upload stores nothing" {
       reply = pump.post("/api/trips", example_file.replace(part, replacement))
       expect reply.status() == 400 and reply.contains(word)
       expect listed(admin, "").is_empty() and count_files_containing(marker) == 0
+    }
+  })
+}
+
+test "a phase with another full scale than the capture's is refused by name" {
+  with_server(() => {
+    admin = log_in("admin")
+    pump = add_drive(admin, "pump")
+    for own in ["5", "50.000000001"] {
+      reply = pump.post("/api/trips", example_with_scale(own))
+      expect reply.status() == 400 and reply.text_at("error") == "uneven_full_scales"
+      expect reply.text_at("message") == "phase N: its full scale differs from the capture's"
+      expect listed(admin, "").is_empty() and count_files_containing(marker) == 0
+    }
+  })
+}
+
+test "a phase's full scale has to be a valid one" {
+  with_server(() => {
+    admin = log_in("admin")
+    pump = add_drive(admin, "pump")
+    for own in ["0", `"big"`, "-50", "50.0000000001", "[50]", `5,"full_scale_amps":50`] {
+      expect pump.post("/api/trips", example_with_scale(own)).status() == 400
+      expect listed(admin, "").is_empty() and count_files_containing(marker) == 0
+    }
+  })
+}
+
+test "a phase may repeat the capture's full scale, or give null, and have unknown fields" {
+  with_server(() => {
+    admin = log_in("admin")
+    pump = add_drive(admin, "pump")
+    for own in ["50.00", "5e1", "null", `50,"gain":5`] {
+      samples = admin.get("/trips/{scenes.upload(pump, example_with_scale(own))}/samples.csv")
+      expect samples.body.lines()[3] == "2,0,16384,25,8192,12.5"
     }
   })
 }
