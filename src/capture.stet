@@ -19,6 +19,9 @@ pub type PhaseName = Text
 
 pub data Phase { name: PhaseName, samples: List<i16> }
 
+// A phase as a drive sends it. If it gives no full scale, it has the capture's.
+pub data SentPhase { name: PhaseName, full_scale_amps: FullScale? = none, samples: List<i16> }
+
 // The file that a drive uploads. Each phase's samples are in the order of the circular buffer, and
 // `write_index` is where the drive would have written next, so it holds the oldest sample.
 pub data CaptureFile {
@@ -27,7 +30,7 @@ pub data CaptureFile {
   full_scale_amps: FullScale,
   write_index: Int,
   trigger_index: Int,
-  phases: List<Phase>,
+  phases: List<SentPhase>,
 }
 
 pub CaptureFile is Json
@@ -97,6 +100,13 @@ pub fn unwind(file: CaptureFile, pre_trigger: PreTrigger) -> Capture {
     result.full_scale == file.full_scale_amps and result.sample_period_ns == file.sample_period_ns
   }
 
+  // No phase is shown at another full scale than the one that its file gave for it.
+  claim if succeeds {
+    every phase in file.phases {
+      result.full_scale == (phase.full_scale_amps else file.full_scale_amps)
+    }
+  }
+
   length = buffer_length(file.phases)
   if not (0 <= file.write_index < length and 0 <= file.trigger_index < length) {
     fail Flaw.index_outside_buffer
@@ -119,7 +129,7 @@ pub fn unwind(file: CaptureFile, pre_trigger: PreTrigger) -> Capture {
 }
 
 // Returns the length that all of the phases' buffers have.
-fn buffer_length(phases: [Phase]) -> Size {
+fn buffer_length(phases: [SentPhase]) -> Size {
   if not 1 <= phases.size <= max_phases { fail Flaw.phase_count }
   if phases.any(phase => phases.count(other => other.name == phase.name) > 1) {
     fail Flaw.repeated_name

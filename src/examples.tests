@@ -1,6 +1,6 @@
 // Builds the captures that other tests use, and works out amps in a way of its own.
 import ./amps { FullScale, Level }
-import ./capture { Capture, CaptureFile, Phase }
+import ./capture { Capture, CaptureFile, SentPhase }
 
 // The phases are called L0, L1 and so on.
 pub fn file_of(buffers: [List<i16>], write_index: Int, trigger_index: Int) -> CaptureFile {
@@ -10,7 +10,7 @@ pub fn file_of(buffers: [List<i16>], write_index: Int, trigger_index: Int) -> Ca
     full_scale_amps: 50,
     write_index,
     trigger_index,
-    phases: List.filled_by(buffers.size, at => Phase { name: "L{at}", samples: buffers[at] }),
+    phases: List.filled_by(buffers.size, at => SentPhase { name: "L{at}", samples: buffers[at] }),
   }
 }
 

@@ -6,7 +6,7 @@ import server/scenarios { TestClient }
 import ./amps { FullScale }
 import ./capture { Nanoseconds }
 import ./examples { by_multiplying }
-import ./scenes { add_drive, between, issue_key, log_in, table_rows, upload, with_server }
+import ./scenes { add_drive, between, issue_key, listed, log_in, table_rows, upload, with_server }
 
 with scenarios
 
@@ -152,10 +152,14 @@ fn Recording.check_csv(self, body: Str) {
   expect body.lines().join("\n") == "position,offset_ms,{headings}\n{@rows().join("\n")}"
 }
 
-fn Recording.check_trip(self, reader: TestClient, id: Str) {
+fn Recording.check_views(self, reader: TestClient, id: Str) {
   @check_trip_page(reader.get("/trips/{id}").body)
   @check_comparison(reader.get("/trips/{id}/compare").body)
   @check_csv(reader.get("/trips/{id}/samples.csv").body)
+}
+
+fn Recording.check_trip(self, reader: TestClient, id: Str) {
+  @check_views(reader, id)
   expect reader.get("/trips/{id}/capture.json").body == @file()
 }
 
@@ -222,4 +226,48 @@ test "the pages agree with the model, for any short capture" (
   }
 
   recording.check()
+}
+
+// What a phase says of its full scale. `nearly` is as close to the capture's as another can be.
+type PhaseScale = absent | null | same | nearly | own(FullScale)
+type PhaseScales = List<PhaseScale> where 1 <= it.size <= 6
+
+// The full scale that the phase's sensor has, and the field that says so in its file.
+fn PhaseScale.given(self, of_capture: FullScale) -> (FullScale, Text) {
+  scale: FullScale = match self {
+    :absent => return (of_capture, "")
+    :null => return (of_capture, `,"full_scale_amps":null`)
+    :same => of_capture
+    :nearly => if of_capture < 1 { of_capture + 0.000000001 } else { of_capture - 0.000000001 }
+    :own(other) => other
+  }
+
+  (scale, ",\"full_scale_amps\":{scale.text().without_trailing_zeros()}")
+}
+
+test "a file is shown at each phase's full scale, or the first phase that differs is named" (
+  full_scale: FullScale,
+  phase_scales: PhaseScales,
+) {
+  signals: List<List<i16>> = phase_scales.map(_ => [8192, -32_768, 1, 32_767])
+  recording = Recording { signals, pre_trigger: 2, write_index: 1, full_scale, period_ns: 125 }
+  given = phase_scales.map(scale => scale.given(full_scale))
+  var file = recording.file()
+  for at, (_, field) in given {
+    name = "\"name\":\"{names[at]}\""
+    file = file.replace(name, name + field)
+  }
+
+  with_server(() => {
+    admin = log_in("admin")
+    reply = add_drive(admin, "pump").post("/api/trips", file)
+    if given.find_where(((scale, _)) => scale != full_scale) is some(at) {
+      expect reply.status() == 400 and reply.text_at("error") == "uneven_full_scales"
+      expect reply.text_at("message").starts_with("phase {names[at]}:")
+      expect listed(admin, "").is_empty()
+    } else {
+      expect reply.status() == 201
+      recording.check_views(admin, reply.text_at("id"))
+    }
+  })
 }
