@@ -6,10 +6,6 @@
   drive uploads, so it's a setting of the drive on this server. An upload whose indexes put the
   trigger anywhere else is rejected, and never shifted to fit. If a drive is reconfigured, an admin
   has to change the setting here too, or its uploads are rejected until they do.
-- **Can a capture's phases have different full scales?** SPEC.md speaks of one full scale, and
-  defines the peak by samples and not by amps, so a capture has one for all of its phases. If
-  "the channel's" means each phase's, that's wrong: a full scale inside a phase is ignored like any
-  unknown field, so its amps would be shown at the capture's scale, with no warning.
 - **Do drives print their full scale from a float?** It may have 9 decimal places, so a file that
   says 47.29999923706055 is rejected. Taking it would need wider numbers, since amps aren't rounded.
 - **Where do times come from?** SPEC.md doesn't say, so each upload gives the time of its trip and
@@ -31,6 +27,7 @@
 4. No sample is larger in size than the peak that I'm shown, and none reaches it before its time.
 5. A rejected upload stores nothing. An accepted one is never lost, changed or listed twice.
 6. Only a drive's own, current key can add a trip to it, and only a signed-in person can read one.
+7. A new trip is never shown at a full scale other than the one that its file gave for that phase.
 
 ## Other rules
 

@@ -33,6 +33,10 @@ With `KEY` set to the key of a drive whose pre-trigger count is 2:
 | `trigger_index` | The buffer index of the trigger. It has to be the drive's pre-trigger count past the write index, and can't be the newest sample |
 | `phases` | 1 to 6 buffers of one length, each with up to 262,144 samples from -32768 to 32767. Their names differ, and have 1 to 16 letters or digits |
 
+A capture has one full scale. A phase may have a `full_scale_amps` too, but it has to be `null` or
+the same number as the capture's. Otherwise the file gets 400, and if the value is a valid full scale,
+the code is `uneven_full_scales` and the message names the first such phase.
+
 A new trip gets 201 and `{"id": …}`. The same file from the same drive gets 200 and the same id, so
 it's safe to retry. A bad file gets 400 with an `error` code and a `message`, a bad key gets 401, and
 a file over 16 MiB gets 413. A drive that has used up its quota gets 403 for bytes or 507 for files,
@@ -58,6 +62,7 @@ calls that return.
 | What's proved | Where the proof stops |
 |-|-|
 | Unwinding puts buffer sample (write index + i) modulo the length at position i, in every phase. The drive's trigger sample lands at the pre-trigger count, with samples on both sides of it. A file is unwound if it fits the drive, and otherwise refused (src/capture.stet). | It starts from a parsed file. |
+| A capture is only unwound at the full scale that its file gave for each of its phases (src/capture.stet). | It starts from a parsed file, and doesn't cover trips that were stored before this limit. That a refusal names the first phase that differs is only tested. |
 | The text for a sample's amps is exactly sample × full scale ÷ 32768, and that for its time is exactly its distance from the trigger times the sample period. Neither has a zero or a point that could be left out (src/amps.stet, src/capture.stet, src/decimals.stet). | It doesn't say which number a page asks for. Dates aren't covered. |
 | A phase's or a capture's peak is its largest absolute sample, at the first position that reaches it (src/peak.stet). | It doesn't say which peak a page shows. |
 | Every point of a sketch is within its axes. A thinned sketch is in time order, keeps the first and last sample, and within a column's width of each sample it keeps one as high and one as low (src/sketch.stet). | It's about positions and samples, and not about the SVG's coordinates. It holds for any number of columns, so it's only tested that the plot has 1,000, and draws the positions that were kept. |

@@ -79,6 +79,7 @@ pub type Flaw =
   | index_outside_buffer
   | trigger_misplaced(position: Int, pre_trigger: Int)
   | nothing_after_trigger
+  | uneven_full_scales(first: PhaseName)
 
 pub fn unwind(file: CaptureFile, pre_trigger: PreTrigger) -> Capture {
   claim succeeds == is_sound(file, pre_trigger)
@@ -116,6 +117,12 @@ pub fn unwind(file: CaptureFile, pre_trigger: PreTrigger) -> Capture {
   position = if ahead < 0 { ahead + length } else { ahead }
   if position != pre_trigger { fail Flaw.trigger_misplaced(position, pre_trigger) }
   if position == length - 1 { fail Flaw.nothing_after_trigger }
+
+  for phase in file.phases {
+    if phase.full_scale_amps is some(own) and own != file.full_scale_amps {
+      fail Flaw.uneven_full_scales(phase.name)
+    }
+  }
 
   Capture {
     sample_period_ns: file.sample_period_ns,
@@ -164,6 +171,9 @@ pub spec fn is_sound(file: CaptureFile, pre_trigger: Int) -> Bool {
     and pre_trigger + 2 <= length <= 262_144
     and (every phase in file.phases {
       phase.samples.size == length and file.phases.count(other => other.name == phase.name) <= 1
+    })
+    and (every phase in file.phases {
+      phase.full_scale_amps is none or phase.full_scale_amps == file.full_scale_amps
     })
     and 0 <= file.write_index < length
     and file.trigger_index == (file.write_index + pre_trigger).floor_mod(length)

@@ -154,5 +154,9 @@ fn refusal(flaw: Flaw) -> error.Error {
       "the capture has no sample after its trigger",
       code: "nothing_after_trigger",
     )
+    :uneven_full_scales(name) => error.with_field(
+      error.bad_request("its full scale differs from the capture's", code: "uneven_full_scales"),
+      "phase {name}",
+    )
   }
 }
