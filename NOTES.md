@@ -37,7 +37,8 @@
   ends the old key at once.
 - A drive's name has 1 to 64 letters, digits, hyphens or underscores, and its case matters.
 - A new pre-trigger count applies only to later uploads. Drives and trips can't be renamed or removed.
-- Two uploads are the same trip only if their bytes are the same.
+- Two uploads are the same trip only if their bytes are the same. A file that a drive has already
+  stored gets its trip's id, even if it would be refused as a new file today.
 - A file that has all arrived is stored even if its drive hangs up, unless it has to wait over 30 s
   for its turn on a busy server.
 - Fields of an upload that the server doesn't know are ignored, but stay in the raw file. A file

@@ -11,6 +11,15 @@ pub fn with_server_of<E>(serve: concurrent fn() fails E, scene: fn()) {
   scenarios.run(() => exit_code_of(serve), settings: admin_settings, scene)
 }
 
+// Runs a scene on `older`, until `start(["RELEASE=current"])` puts `main` in its place.
+pub fn with_older_server<E>(older: concurrent fn() fails E, scene: fn()) {
+  scenarios.run(
+    () => if Env.get("RELEASE") == "current" { main.main() } else { exit_code_of(older) },
+    settings: admin_settings,
+    scene,
+  )
+}
+
 fn exit_code_of<E>(serve: concurrent fn() fails E) -> u8 {
   serve() catch _ { return 1 }
   0

@@ -1,6 +1,8 @@
 // The route that drives upload their captures to.
+import codec
 import error
 import json { Json }
+import sha256
 import streams
 import server/api_keys
 import server/attachments
@@ -32,9 +34,14 @@ pub fn add_routes(edit router: http.Router<Text>) {
 data Receipt is Json { id: Text }
 
 fn upload(caller: SignedIn<Text>, body: http.Body) -> Response {
-  file = read_file(body.bytes)
   team = api_keys.team_of(database.members(), caller) else fail error.new(401, code: "key_revoked")
   drive = DriveName.of(team) else panic("keys are only issued for drives")
+  file = read_file(body.bytes) catch unreadable {
+    // A drive may be repeating a file that was stored when the limits were looser.
+    key = (drive, codec.hex(sha256.sha256(body.bytes)))
+    (id, _) = database.state().trips.find(it => it.drive_and_hash, key) else fail unreadable
+    return http.json_of(200, Receipt { id })
+  }
 
   // If the change fails, or doesn't put the raw file in a row, the library deletes that file.
   var sent: Size = 0

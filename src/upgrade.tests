@@ -1,0 +1,94 @@
+// Tests of the server on data that its first release wrote.
+import json
+import streams
+import server/attachments
+import server/http { SignedIn }
+import server/members
+import server/saved_state
+import server/saved_state_disk
+import server/scenarios { count_files_containing, start }
+import server/verbs { Verbs }
+import ./accounts
+import ./capture { CaptureFile }
+import ./drive_keys
+import ./drives
+import ./examples { example_with_scale }
+import ./peak
+import ./scenes { add_drive, listed, log_in, upload, with_older_server }
+import ./state { database, Trip }
+
+with scenarios
+
+// This saves what that release did, though it has just the routes that these tests need.
+fn serve_as_first_release() {
+  options = saved_state.Options { members: members.Options { token_transport: :cookie } }
+  with saved_state.Store = saved_state_disk.open(database, options) {
+    members.add_admin_from_env("ADMIN_NAME", "ADMIN_PASSWORD", database, role: 1)
+    http.serve(
+      "127.0.0.1",
+      scenarios.port,
+      http.Config { staff_role: 1 },
+      request => members.identify_caller(request, database.members()),
+      http.coded_errors,
+      router => {
+        accounts.add_routes(edit router)
+        drives.add_routes(edit router)
+        drive_keys.add_routes(edit router)
+        router.with(http.Options { caller_kinds: ["team_key"] }, group => {
+          group.write("POST /api/trips", store_ignoring_phase_scale)
+        })
+      },
+      store: database.upkeep(),
+    )
+  }
+}
+
+// It takes pump's upload of any `example_with_scale`.
+fn store_ignoring_phase_scale(caller: SignedIn<Text>, body: http.Body) -> http.Response {
+  file = json.decode<CaptureFile>(example_with_scale("null"))
+  unwound = capture.unwind(file, 2) catch _ { panic("the example is sound") }
+  var sent: Size = 0
+  attachments.create(
+    caller,
+    owner: "pump",
+    database.upload_folder(),
+    body.bytes.size,
+    () => streams.next_from(body.bytes, edit sent),
+    database,
+    (state, tx, raw) => {
+      id = tx.new_id()
+      state.captures.insert(id, unwound)
+      state.trips.insert(id, Trip {
+        drive: "pump",
+        tripped_at: file.tripped_at,
+        received_at: tx.now,
+        length: unwound.length,
+        full_scale: unwound.full_scale,
+        peak: peak.of_capture(unwound).magnitude,
+        file: raw,
+      })
+
+      http.json(201, json.object().put("id", id).finish())
+    },
+  )
+}
+
+test "a stored file that would now be refused keeps its trip, its values and its id" {
+  file = example_with_scale(each("5", "0", `"big"`, "47.29999923706055"))
+  with_older_server(serve_as_first_release, () => {
+    admin = log_in("admin")
+    (pump, fan) = (add_drive(admin, "pump"), add_drive(admin, "fan"))
+    id = upload(pump, file)
+
+    start(["RELEASE=current"])
+    expect admin.get("/trips/{id}").contains("<td>8192</td><td>12.5</td>")
+    expect admin.get("/trips/{id}/samples.csv").body.lines()[3] == "2,0,16384,25,8192,12.5"
+    expect admin.get("/trips/{id}/capture.json").body == file
+
+    again = pump.post("/api/trips", file)
+    expect again.status() == 200 and again.text_at("id") == id
+    expect fan.post("/api/trips", file).status() == 400
+    expect pump.post("/api/trips", "{file} ").status() == 400
+    expect listed(admin, "") == [id] and count_files_containing("write_index") == 1
+  })
+}
