@@ -1,5 +1,5 @@
 // Steps that the scenes share. A scene runs the real server on a simulated network, disk and clock.
-import server/scenarios { TestClient, anonymous, as_user }
+import server/scenarios { TestClient, anonymous, as_user, checkpoint, start }
 import ./main
 
 const admin_settings: [Str; 2] = ["ADMIN_NAME=admin", "ADMIN_PASSWORD=admin password"]
@@ -28,6 +28,39 @@ fn exit_code_of<E>(serve: concurrent fn() fails E) -> u8 {
 pub fn log_in(name: Str) -> TestClient {
   as_user(name)
     .with_login(anonymous().post("/login", "name={name}&password={name}+password", :form))
+}
+
+pub fn can_log_in(name: Str) -> Bool {
+  status = anonymous().post("/login", "name={name}&password={name}+password", :form).status()
+  expect status is 303 | 401
+  status == 303
+}
+
+// A page only has the ids of those whom its viewer can remove, so this reads it from the log.
+pub fn id_of(name: Str) -> Text {
+  since = checkpoint()
+  _ = log_in(name)
+  between(since.log_lines().join("\n"), "app: ", " logged in")
+}
+
+pub fn restart_with_admin(name: Str) {
+  start(["ADMIN_NAME={name}", "ADMIN_PASSWORD={name} password"])
+}
+
+// Returns the reply's status.
+pub fn remove_person(by: TestClient, id: Str) -> Int {
+  by.post("/people/{id}/remove", "", :form).status()
+}
+
+// The names on the page of people, in order.
+pub fn people_listed(admin: TestClient) -> List<Text> {
+  table_rows(admin.get("/people").body).map(row => copy row.cut(',').0)
+}
+
+// Those of them who have a Remove button.
+pub fn removable_by(admin: TestClient) -> List<Text> {
+  rows = table_rows(admin.get("/people").body).filter(row => row.contains("<button>Remove<"))
+  rows.map(row => copy row.cut(',').0)
 }
 
 // Issues a new key, and returns a client that sends it as the drive would.

@@ -14,7 +14,10 @@ import ./drive_keys
 import ./drives
 import ./examples { example_with_scale }
 import ./peak
-import ./scenes { add_drive, listed, log_in, upload, with_older_server }
+import ./scenes {
+  add_drive, id_of, listed, log_in, people_listed, removable_by, remove_person, restart_with_admin,
+  upload, with_older_server,
+}
 import ./state { database, Trip }
 
 with scenarios
@@ -90,5 +93,22 @@ test "a stored file that would now be refused keeps its trip, its values and its
     expect fan.post("/api/trips", file).status() == 400
     expect pump.post("/api/trips", "{file} ").status() == 400
     expect listed(admin, "") == [id] and count_files_containing("write_index") == 1
+  })
+}
+
+test "that release's admins can't remove each other, but a new one can remove them" {
+  with_older_server(serve_as_first_release, () => {
+    restart_with_admin("bea")
+    start(["RELEASE=current"])
+    (admin, bea) = (log_in("admin"), log_in("bea"))
+    ids = [id_of("admin"), id_of("bea")]
+    expect remove_person(admin, ids[1]) == 403 and remove_person(bea, ids[0]) == 403
+    expect removable_by(admin).is_empty() and removable_by(bea).is_empty()
+
+    restart_with_admin("cy")
+    cy = log_in("cy")
+    expect removable_by(cy) == ["admin", "bea"]
+    for id in ids { expect remove_person(cy, id) == 303 }
+    expect people_listed(cy) == ["cy"]
   })
 }
