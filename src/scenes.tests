@@ -65,7 +65,7 @@ pub fn removable_by(admin: TestClient) -> List<Text> {
 
 // Issues a new key, and returns a client that sends it as the drive would.
 pub fn issue_key(admin: TestClient, name: Str) -> TestClient {
-  shown = admin.post("/drives/{name}/key", "password=admin+password", :form)
+  shown = admin.post("/drives/{name}/key", "password={admin.name}+password", :form)
   as_user(name).with_header("authorization", "Bearer {between(shown.body, `id="key">`, "<")}")
 }
 
