@@ -12,9 +12,6 @@
   its sample period. Offsets are measured from the trigger, and dates are in UTC.
 - **Who may browse?** SPEC.md only gives drives a credential. Here engineers sign in too, and each
   of them sees every drive.
-- **How does an admin lose access?** Starting with a new `ADMIN_NAME` adds a second admin, but neither
-  can remove the other, and a new `ADMIN_PASSWORD` doesn't reset a password. So an admin who leaves
-  keeps their access. The alternative is a higher role, or a setting that names one to remove.
 - **May a drive learn anything of other drives from timing?** A server's first upload takes about
   1 ms longer, so a drive could tell that none had tripped before it. Hiding that means padding replies.
 
@@ -28,11 +25,17 @@
 5. A rejected upload stores nothing. An accepted one is never lost, changed or listed twice.
 6. Only a drive's own, current key can add a trip to it, and only a signed-in person can read one.
 7. A new trip is never shown at a full scale other than the one that its file gave for that phase.
+8. A removed admin can read and change nothing, and there's always an admin left.
+9. Removing a person never stops a drive's uploads, and loses no trip.
 
 ## Other rules
 
 - Only an admin registers drives, changes their pre-trigger counts, issues keys, and adds or removes
   engineers. Nobody signs up by themselves.
+- An admin can remove any admin who was added before them. Removing themselves or a later admin gets
+  403, and a restart never changes who may remove whom. The admins who were added before there was
+  this order count as added together, so only a newer one can remove them.
+- People has a Remove button for exactly those whom the viewer can remove.
 - A drive has at most one key. Issuing one asks for the admin's password, shows the key once, and
   ends the old key at once.
 - A drive's name has 1 to 64 letters, digits, hyphens or underscores, and its case matters.

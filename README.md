@@ -14,6 +14,21 @@ count and issue its upload key. Under **People**, add the engineers. `HOST` and 
 listen, and `DATA` is the folder for the data (`data` by default). Behind a proxy that does TLS, set
 `STET_BEHIND_PROXY=https`, and put the server's names in `HOSTS`.
 
+### Replacing an admin
+
+If an admin has left or lost their password:
+
+1. Restart with a new `ADMIN_NAME` and `ADMIN_PASSWORD`. The name can't be a current engineer's, or
+   one that any admin has had, since such a name adds nobody and resets no password.
+2. Sign in as the new admin, and remove the old one under **People**. Their sessions end at once and
+   their password stops working. Starting with their name again doesn't bring them back.
+3. Drives, trips, engineers and upload keys all go on working. So under **Drives**, issue again any
+   key that the old admin may have copied, and give it to its drive at once, since that ends the old
+   key. If they may know an engineer's password, as when they chose it, remove that engineer and add
+   them again.
+
+An admin can only remove the admins who were added before them, so one always remains.
+
 ## Uploading a capture
 
 With `KEY` set to the key of a drive whose pre-trigger count is 2:

@@ -8,3 +8,5 @@ limits src/main.stet
   may edit ($DATA or data) including $MORE_DATA
   // So that the rules in src/state.stet are proved for every change.
   nobody may use saved_state.Tx.skip_proof
+  // So that people are only removed by someone with a higher role, and one admin always remains.
+  nobody may use members.allowed_by_app, members.as_self, members.delete_account, members.set_role

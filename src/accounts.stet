@@ -1,5 +1,4 @@
-// Signing in and out. Nobody signs up by themselves: the first admin comes from the server's
-// settings.
+// Signing in and out. Nobody signs up by themselves: admins come from the server's settings.
 import server/http { Anyone, NoLimit, Request, Response, SignedIn }
 import server/members
 import server/verbs { Verbs }

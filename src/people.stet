@@ -1,4 +1,5 @@
-// The page of people, where an admin adds and removes engineers, and anyone changes their password.
+// The page of people, where an admin adds engineers and removes those who have left, and anyone
+// changes their password.
 import markup
 import server/account
 import server/http { Request, Response, SignedIn, Staff }
@@ -16,10 +17,20 @@ pub fn add_routes(edit router: http.Router<Text>) {
   })
 }
 
+// An admin can remove just those whose role is lower, so each new one gets the highest yet. Nobody
+// can remove the newest, so one always remains, and a role is never given twice.
+pub fn new_admin_role(everyone: [Member]) -> Int {
+  claim result >= admin_role and every member in everyone { member.role < result }
+
+  var role = admin_role
+  for member in everyone { role = max(role, member.role + 1) }
+  role
+}
+
 fn list(caller: SignedIn<Text>) -> Response {
   if caller.role < admin_role { return layout.respond("People", password_form) }
 
-  rows = database.members().list().items.map(member => row(member))
+  rows = database.members().list().items.map(member => row(member, caller.role))
   layout.respond(
     "People",
     """
@@ -35,11 +46,12 @@ fn list(caller: SignedIn<Text>) -> Response {
   )
 }
 
-fn row(member: Member) -> Html {
-  if member.role >= admin_role { return "<tr><td>{member.name}</td><td>Admin</td></tr>" }
+fn row(member: Member, viewer_role: Int) -> Html {
+  title = if member.role >= admin_role { "Admin" } else { "" }
+  if member.role >= viewer_role { return "<tr><td>{member.name}</td><td>{title}</td></tr>" }
   """
     <tr><td>{member.name}</td>
-    <td><form method="post" action="/people/{member.id}/remove"><button>Remove</button></form></td></tr>
+    <td>{title} <form method="post" action="/people/{member.id}/remove"><button>Remove</button></form></td></tr>
     """
 }
 
@@ -56,7 +68,8 @@ const password_form: Html = """
 
 data NewEngineer is http.Form { name: Text, password: Text }
 
-// An engineer has no data of their own, so the admin gains nothing by knowing their first password.
+// An engineer has no data of their own, so knowing their first password only matters once the admin
+// has left, which README.md covers.
 fn add(admin: Staff<Text>, request: Request, new: NewEngineer) -> Response {
   hash = members.hash_password(new.password, database)
   database.write(request, admin, (_, tx) => {

@@ -65,7 +65,8 @@ test "an admin who has left is removed for good by a newer one, and their work c
     (bea, bea_id) = (log_in("bea"), id_of("bea"))
     expect removable_by(bea) == ["admin", "ann"] and removable_by(admin) == ["ann"]
     expect remove_person(admin, bea_id) == 403 and remove_person(bea, bea_id) == 403
-    expect people_listed(bea) == ["admin", "ann", "bea"]
+    rows = table_rows(bea.get("/people").body).map(row => row.cut(' ').0)
+    expect rows == ["admin,Admin", "ann,", "bea,Admin"]
 
     expect remove_person(bea, admin_id) == 303
     expect admin.get("/trips").status() == 401 and not can_log_in("admin")

@@ -9,6 +9,7 @@ import ./amps { FullScale }
 import ./capture { Capture, PreTrigger }
 import ./peak { Magnitude }
 
+// Anyone with this role or a higher one is an admin. Engineers have 0.
 pub const admin_role = 1
 
 // A name is used as it is in addresses and in the names of downloads.
