@@ -1,6 +1,6 @@
 import tasks
-import server/scenarios { anonymous }
-import ./examples { example_file, example_with_scale }
+import server/scenarios { anonymous, power_loss, start, wait }
+import ./examples { example_at, example_file, example_with_scale }
 import ./scenes {
   add_drive, add_engineer, between, can_log_in, id_of, listed, log_in, people_listed, removable_by,
   remove_person, restart_with_admin, table_rows, upload, with_server,
@@ -86,5 +86,47 @@ test "starting with an admin's name again doesn't make them the newest" {
     for name in ["bea", "cy", "bea"] { restart_with_admin(name) }
     expect remove_person(log_in("bea"), id_of("cy")) == 403
     expect remove_person(log_in("cy"), id_of("bea")) == 303
+  })
+}
+
+test "a change that an admin had begun to send is refused once they're removed" {
+  with_server(() => {
+    (admin, admin_id) = (log_in("admin"), id_of("admin"))
+    pump = add_drive(admin, "pump")
+    restart_with_admin("bea")
+    (revoked, _, _) = tasks.all(
+      () => admin.with_slow_body(20s).post("/drives/pump/key/revoke", "padding=1234567890", :form),
+      () => upload(pump.with_slow_body(20s), example_file),
+      () => {
+        wait(10s)
+        expect remove_person(log_in("bea"), admin_id) == 303
+      },
+    )
+
+    // The library cancels a request whose caller's session ended while its body was arriving.
+    expect revoked.status() == 503 and revoked.contains("nothing was done")
+    _ = upload(pump, example_at("2027-02-04T00:00:00Z"))
+  })
+}
+
+test "if every admin tries to remove every other at once, the newest remains" {
+  with_server(() => {
+    pump = add_drive(log_in("admin"), "pump")
+    names: List<Text> = ["admin", "bea", "cy"]
+    for name in names[1..] { restart_with_admin(name) }
+    (admins, ids) = (names.map(name => log_in(name)), names.map(name => id_of(name)))
+    (statuses, trip) = simulate(
+      only: [],
+      () => tasks.all(
+        () => tasks.map_index(9, at => remove_person(admins[at / 3], ids[at % 3])),
+        () => upload(pump, example_file),
+      ),
+    )
+
+    expect statuses.count(status => status == 303) == 2
+    power_loss()
+    start([])
+    expect people_listed(admins[2]) == ["cy"] and listed(admins[2], "") == [trip]
+    expect not can_log_in("admin") and not can_log_in("bea")
   })
 }
