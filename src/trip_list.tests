@@ -1,6 +1,8 @@
-import server/scenarios
+import server/scenarios { wait, write }
 import ./examples { example_at, example_file }
-import ./scenes { add_drive, listed, log_in, upload, with_server }
+import ./scenes {
+  add_drive, id_of, listed, log_in, remove_person, restart_with_admin, upload, with_server,
+}
 
 with scenarios
 
@@ -54,5 +56,26 @@ test "a list that takes several reads has each trip once, even if they all have 
     pump = add_drive(admin, "pump")
     ids = List.filled_by(rows_per_read + 1, n => upload(pump, example_file.replace("16384", "{n}")))
     expect listed(admin, "drive=pump&from=2027-02-03") == ids.reversed()
+  })
+}
+
+test "someone who is removed while their list is loading sees no trip from after that" {
+  set_time_limit(2m)
+  with_server(() => {
+    (admin, admin_id) = (log_in("admin"), id_of("admin"))
+    name = "pump".repeat(16)  // so that one read's rows fill the connection
+    pump = add_drive(admin, name)
+    for n in 0..=rows_per_read { _ = upload(pump, example_file.replace("16384", "{n}")) }
+    restart_with_admin("bea")
+
+    // The server's sends wait while this connection isn't read.
+    cookie = admin.login_cookies[0].cut(';').0
+    _ = write("paused", "GET /trips HTTP/1.1\r\nhost: 127.0.0.1\r\ncookie: {cookie}\r\n\r\n", 0s)
+    wait(1s)
+    expect remove_person(log_in("bea"), admin_id) == 303
+    last_in_list = upload(pump, example_at("2026-01-01T00:00:00Z"))
+
+    received = write("paused", "", 5s).map(reply => copy reply.body).join("")
+    expect received.contains("<td>{name}</td>") and not received.contains(last_in_list)
   })
 }
