@@ -36,6 +36,8 @@
   403, and a restart never changes who may remove whom. The admins who were added before there was
   this order count as added together, so only a newer one can remove them.
 - People has a Remove button for exactly those whom the viewer can remove.
+- A page or download that was on its way when its reader was removed is cut off within 30 s, and has
+  nothing that was stored after the removal.
 - A drive has at most one key. Issuing one asks for the admin's password, shows the key once, and
   ends the old key at once.
 - A drive's name has 1 to 64 letters, digits, hyphens or underscores, and its case matters.

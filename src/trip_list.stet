@@ -18,7 +18,7 @@ pub fn add_routes(edit router: http.Router<Text>) { router.stream("GET /trips", 
 data Filter is http.Query { drive: DriveName?, from: time.Date?, to: time.Date? }
 
 // Each batch is a new read, so a slow browser doesn't hold on to an old version of the store.
-fn send_list(_: SignedIn<Text>, edit out: http.Stream, request: Request, filter: Filter) {
+fn send_list(caller: SignedIn<Text>, edit out: http.Stream, request: Request, filter: Filter) {
   drives = database.read(request, state => state.drives.all().keys())
   if filter.drive is some(name) and not drives.has(name) {
     fail error.not_found("There's no drive with that name.")
@@ -31,6 +31,9 @@ fn send_list(_: SignedIn<Text>, edit out: http.Stream, request: Request, filter:
     var cursor = "", count = 0
     loop {
       batch = database.read(request, state => matching(state, filter, cursor))
+
+      // The library would take up to 30 s to notice, and this batch may have newer trips.
+      if database.members().get(caller.id) is none { fail error.new(401) }
       for (id, trip) in batch.items { to.add(row(id, trip)) }
       count += batch.items.size
       cursor = batch.next else break
