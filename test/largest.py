@@ -97,7 +97,10 @@ file = json.dumps({
     "full_scale_amps": "FULL_SCALE",
     "write_index": WRITE_INDEX,
     "trigger_index": (WRITE_INDEX + PRE_TRIGGER) % LENGTH,
-    "phases": [{"name": name, "samples": buffer} for name, buffer in zip(PHASES, buffers)],
+    "phases": [
+        {"name": name, "full_scale_amps": "FULL_SCALE", "samples": buffer}
+        for name, buffer in zip(PHASES, buffers)
+    ],
 }).replace('"FULL_SCALE"', FULL_SCALE).ljust(MAX_FILE_BYTES)
 
 samples = [[buffer[(WRITE_INDEX + i) % LENGTH] for buffer in buffers] for i in range(LENGTH)]
@@ -120,6 +123,9 @@ try:
 
     for bad_file in largest_bad_files():
         check_refused(key, bad_file)
+
+    # Only the last phase has another full scale.
+    check_refused(key, "99999.999999998".join(file.rsplit(FULL_SCALE, 1)))
 
     server.kill()
     server.wait()
