@@ -1,20 +1,5 @@
 # Notes
 
-## Open questions
-
-- **Where is the pre-trigger count configured?** SPEC.md doesn't list it among the things that a
-  drive uploads, so it's a setting of the drive on this server. An upload whose indexes put the
-  trigger anywhere else is rejected, and never shifted to fit. If a drive is reconfigured, an admin
-  has to change the setting here too, or its uploads are rejected until they do.
-- **Do drives print their full scale from a float?** It may have 9 decimal places, so a file that
-  says 47.29999923706055 is rejected. Taking it would need wider numbers, since amps aren't rounded.
-- **Where do times come from?** SPEC.md doesn't say, so each upload gives the time of its trip and
-  its sample period. Offsets are measured from the trigger, and dates are in UTC.
-- **Who may browse?** SPEC.md only gives drives a credential. Here engineers sign in too, and each
-  of them sees every drive.
-- **May a drive learn anything of other drives from timing?** A server's first upload takes about
-  1 ms longer, so a drive could tell that none had tripped before it. Hiding that means padding replies.
-
 ## Rules that must always hold
 
 1. I see the samples in the order that the drive took them: position i is the buffer's sample at
@@ -32,6 +17,7 @@
 
 - Only an admin registers drives, changes their pre-trigger counts, issues keys, and adds or removes
   engineers. Nobody signs up by themselves.
+- Engineers sign in, and each of them sees every drive.
 - An admin can remove any admin who was added before them. Removing themselves or a later admin gets
   403, and a restart never changes who may remove whom. The admins who were added before there was
   this order count as added together, so only a newer one can remove them.
@@ -41,7 +27,12 @@
 - A drive has at most one key. Issuing one asks for the admin's password, shows the key once, and
   ends the old key at once.
 - A drive's name has 1 to 64 letters, digits, hyphens or underscores, and its case matters.
+- The pre-trigger count is the drive's setting on this server. An upload whose indexes put the trigger
+  anywhere else is rejected, and never shifted to fit, so an admin has to change the setting here when
+  a drive is reconfigured.
 - A new pre-trigger count applies only to later uploads. Drives and trips can't be renamed or removed.
+- Each upload gives the time of its trip and its sample period. Offsets are measured from the trigger,
+  and dates are in UTC.
 - Two uploads are the same trip only if their bytes are the same. A file that a drive has already
   stored gets its trip's id, even if it would be refused as a new file today.
 - A file that has all arrived is stored even if its drive hangs up, unless it has to wait over 30 s

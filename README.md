@@ -43,7 +43,7 @@ With `KEY` set to the key of a drive whose pre-trigger count is 2:
 |-|-|
 | `tripped_at` | When the drive tripped, in RFC 3339 |
 | `sample_period_ns` | The time between samples, from 1 ns to 1 s |
-| `full_scale_amps` | Above 0 and up to 100,000, with up to 9 decimal places |
+| `full_scale_amps` | Above 0 and up to 100,000, with up to 9 decimal places. One with more, such as 47.29999923706055, is refused and never rounded |
 | `write_index` | Where the drive would have written next, which holds the oldest sample |
 | `trigger_index` | The buffer index of the trigger. It has to be the drive's pre-trigger count past the write index, and can't be the newest sample |
 | `phases` | 1 to 6 buffers of one length, each with up to 262,144 samples from -32768 to 32767. Their names differ, and have 1 to 16 letters or digits |
@@ -67,6 +67,13 @@ and a full disk is 507 too.
 | `/trips/ID/samples.csv` | The unwound samples, in Q15 and in amps |
 | `/trips/ID/capture.json` | The file as it was uploaded |
 
+## Limits
+
+- One account may open any number of pages. An open page or CSV of the largest capture takes about
+  3 MB until it has been sent. About 100 at once use up a server with 512 MB, and further ones get 503.
+- Replies aren't padded to hide their timing. A server's first upload takes about 1 ms longer, so a
+  drive could tell that none had tripped before it.
+
 ## How far it's checked
 
 ### Proved
@@ -85,6 +92,7 @@ calls that return.
 | Looking up a trip by its id gives that trip and its own capture, and a stored trip isn't reported missing (src/state.stet). | It doesn't say which id a page asks for. The raw file is looked up separately. |
 | Whatever the route, a trip is stored together with its capture, and neither is edited or removed. The trip has that capture's length, full scale and peak, and the server's time of receipt, and its trigger is at its drive's pre-trigger count. Only an admin changes a drive, and nobody removes one (src/state.stet). | These are about each change, so rows that are already saved aren't looked at again. |
 | Whatever the route, a trip is only added if `has_key` accepts the caller for its drive (src/state.stet). | That `has_key` accepts just the drive's own key is only tested. |
+| The role that's worked out for a new admin is an admin's, and is above that of everyone in the list of people (src/people.stet). | That the new admin gets it, and can then remove just those before them, is only tested. |
 | Every route needs a credential, apart from `/`, `/login` and `/healthz`. A route that writes is for admins, apart from uploading, signing in or out, and changing your password (src/main.stet). | It doesn't say which kind of credential, so it's only tested that a drive's key opens no page, and that a new engineer isn't an admin. It doesn't cover what `/healthz` writes, which is nothing. |
 
 The proofs about the store and the routes assume that the server library does what it says, as when
@@ -105,6 +113,11 @@ the same drive and hash. A value that's read from a request is checked against i
 - That a bad file gets 400, whether it's generated, damaged, deeply nested or as large as is allowed.
 - The list's order and filters, and how dates are shown.
 - Signing in, issuing and revoking keys, and which pages an engineer or a drive may open.
+- Who may remove whom, and who has a Remove button. That a removed person is shut out, that an admin
+  remains, and that drives go on uploading. src/people_model.tests compares these with a plain list,
+  over generated restarts and removals.
+- That admins and trips from the first release's data still work. The tests use a stand-in that saves
+  what that release did.
 - That neither a stranger nor another drive can tell from a reply that a drive has tripped. That
   leaves out how long a reply takes, which also shows in a new trip's id.
 - That a rejected upload leaves no file behind, whether it's bad, too large, without the right key,
