@@ -19,7 +19,7 @@ listen, and `DATA` is the folder for the data (`data` by default). Behind a prox
 If an admin has left or lost their password:
 
 1. Restart with a new `ADMIN_NAME` and `ADMIN_PASSWORD`. The name can't be a current engineer's, or
-   one that any admin has had, since such a name adds nobody and resets no password.
+   one that has been in `ADMIN_NAME` before, since such a name adds nobody and resets no password.
 2. Sign in as the new admin, and remove the old one under **People**. Their sessions end at once and
    their password stops working. Starting with their name again doesn't bring them back.
 3. Drives, trips, engineers and upload keys all go on working. So under **Drives**, issue again any

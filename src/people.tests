@@ -89,6 +89,19 @@ test "starting with an admin's name again doesn't make them the newest" {
   })
 }
 
+test "starting with an engineer's name makes no admin, even once they've been removed" {
+  with_server(() => {
+    admin = log_in("admin")
+    bea = add_engineer(admin, "bea")
+    restart_with_admin("bea")
+    expect bea.post("/drives", "name=pump&pre_trigger=2", :form).status() == 403
+
+    expect remove_person(admin, id_of("bea")) == 303
+    restart_with_admin("bea")
+    expect not can_log_in("bea") and people_listed(admin) == ["admin"]
+  })
+}
+
 test "a change that an admin had begun to send is refused once they're removed" {
   with_server(() => {
     (admin, admin_id) = (log_in("admin"), id_of("admin"))

@@ -24,7 +24,12 @@ type Steps = List<Step> where it.size <= 10
 data Person { name: Text, id: Text, session: TestClient, is_admin: Bool, is_removed: Bool = false }
 
 // `people` has everyone who was ever added, in that order.
-data Plant { people: List<Person>, pump: TestClient, trips: List<Text> = [] }
+data Plant {
+  people: List<Person>,
+  pump: TestClient,
+  trips: List<Text> = [],
+  started_with: List<Name> = [:admin],
+}
 
 fn signed_in(name: Str, is_admin: Bool) -> Person {
   Person { name, id: id_of(name), session: log_in(name), is_admin }
@@ -46,8 +51,9 @@ fn Plant.take_step(edit self, step: Step) {
   match step {
     :restart(new) => {
       restart_with_admin(new.name)
-      was_admin = @people.any(it => it.name == new.name and it.is_admin)
-      if not was_admin and not @has(new.name) { @people.push(signed_in(new.name, true)) }
+      is_new = not @started_with.has(new) and not @has(new.name)
+      if is_new { @people.push(signed_in(new.name, true)) }
+      @started_with.push(new)
     }
     :add_engineer(new) => if not @has(new.name) {
       _ = add_engineer(admins[0].session, new.name)
