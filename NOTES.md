@@ -6,12 +6,17 @@
    (write index + i) modulo its length, with none lost or repeated.
 2. The trigger is exactly at the drive's pre-trigger count, with samples before and after it.
 3. Every amp value that I read is exactly sample × full scale ÷ 32768, and is never rounded.
-4. No sample is larger in size than the peak that I'm shown, and none reaches it before its time.
+4. No sample is larger in size than the peak that I'm shown for its capture, phase or window, and
+   none there reaches it before its time.
 5. A rejected upload stores nothing. An accepted one is never lost, changed or listed twice.
 6. Only a drive's own, current key can add a trip to it, and only a signed-in person can read one.
 7. A new trip is never shown at a full scale other than the one that its file gave for that phase.
 8. A removed admin can read and change nothing, and there's always an admin left.
 9. Removing a person never stops a drive's uploads, and loses no trip.
+10. A window has exactly the capture's samples between its two times, each with the position, time
+    and amps that it has in the whole capture.
+11. A window's peak is never passed off as the trip's.
+12. Every link leads to exactly the samples that it promises.
 
 ## Other rules
 
@@ -44,5 +49,29 @@
 - A peak is shown without a sign, so a sample of -32768 gives a peak of exactly the full scale. If
   several phases reach it, the earliest sets its time.
 - Amps and times are printed without trailing zeros.
-- A trip's sketches share their axes, which span the whole capture and plus and minus its peak. A
-  long capture is thinned for drawing, but keeps the lowest and highest sample in each column.
+- A window with every sample is the whole capture, however it was asked for. Any other is partial.
+- Both pages of a partial window say which positions and times it covers, and give the trip's "Peak
+  current" and the "Peak in this window". On the trip's page, each phase has both peaks too.
+- The comparison's peak, lowest and highest are the window's, and a partial window's headings say
+  so. "At the trigger" is given even if the trigger is outside the window.
+- The form for a window starts with the times of the first and last samples that are shown.
+- A window of n samples has its middle at its first position plus half of n, rounded down. Both pages
+  have these links, which stay on that kind of page, and leave out any that would change nothing:
+  - Zoom in: half of n samples, rounded up, with the same middle.
+  - Zoom out: 2n samples, with the same middle.
+  - Earlier and Later: n samples, moved by half of n, rounded up.
+  - Around the trigger and Around the peak: 200 samples, whose middle is the trigger or the trip's
+    peak. Every trip in the list has Around the trigger too.
+  - Whole capture.
+- A link's window that overhangs the capture slides back in, and shrinks only if the capture is
+  shorter.
+- Links between the two pages and to the CSV keep the window. A link to a peak's or the trigger's row
+  keeps it too if the row is inside, and otherwise opens the 200 samples around that row.
+- A page's sketches share their axes, which span the window's samples and plus and minus its peak, or
+  one Q15 step if that's 0. Dots mark the window's peaks, and the dashed line is only there if the
+  trigger is inside. A lone sample is drawn in the middle.
+- A window of over 1,000 samples is thinned for drawing, but keeps the lowest and highest sample in
+  each column.
+- A sketch's time axis has ticks at the multiples of the smallest step that gives at most 10, where a
+  step is 1, 2 or 5 times a power of ten nanoseconds. Their labels are exact milliseconds, and never
+  overlap or get clipped.
