@@ -8,6 +8,7 @@ import server/verbs { Verbs }
 import ./amps
 import ./capture { Capture }
 import ./state { database }
+import ./window_query { WindowQuery }
 
 pub fn add_routes(edit router: http.Router<Text>) {
   router.stream("GET /trips/:id/samples.csv", send_samples)
@@ -16,13 +17,21 @@ pub fn add_routes(edit router: http.Router<Text>) {
 
 // The file can run to tens of megabytes, so it's sent a row at a time. Each cell is a number, or a
 // heading that starts with a letter or a digit, so none can run as a formula in a spreadsheet.
-fn send_samples(_: SignedIn<Text>, edit out: http.Stream, request: Request, id: Str) {
+fn send_samples(
+  _: SignedIn<Text>,
+  edit out: http.Stream,
+  request: Request,
+  id: Str,
+  query: WindowQuery,
+) {
   (trip, unwound) = database.read(request, state => state.trip_with_capture(id))
-  download = http.bytes(200, sheets.content_type, []).as_attachment("{trip.drive}-{id}.csv")
+  shown = query.window_of(unwound)
+  part: Text = if shown.is_whole(unwound) { "" } else { "-{shown.first}-{shown.last}" }
+  download = http.bytes(200, sheets.content_type, []).as_attachment("{trip.drive}-{id}{part}.csv")
   out.send_with(download, to => {
     var sheet = csv.Writer.for_programs(',')
     write_headings(edit sheet, unwound)
-    for position in 0..unwound.length {
+    for position in shown.first..=shown.last {
       write_row(edit sheet, unwound, position)
       to.add(sheet.take_text())
     }

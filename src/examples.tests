@@ -35,6 +35,15 @@ pub fn example_with_scale(own: Str) -> Text {
   example_at("2027-01-07T08:00:00Z").replace(`"V"`, "\"N\",\"full_scale_amps\":{own}")
 }
 
+// A file for a drive whose pre-trigger count is 4. It runs from -0.25 to 0.3125 ms, and unwinds to:
+//
+//     U: 0   8192  -8192  1   16384  32767  -32768   4096     0  -1
+//     V: 2  -4096   8192  0  -16384  -8192   16384  -4096  1024   0
+pub const zoom_file = `{"tripped_at":"2027-01-07T08:00:00Z","sample_period_ns":62500,`
+  + `"full_scale_amps":50,"write_index":3,"trigger_index":7,"phases":[`
+  + `{"name":"U","samples":[4096,0,-1,0,8192,-8192,1,16384,32767,-32768]},`
+  + `{"name":"V","samples":[-4096,1024,0,2,-4096,8192,0,-16384,-8192,16384]}]}`
+
 // Dividing by 2^15 is multiplying by 5^15 and moving the point 15 places. The full scale has 9
 // more.
 pub fn by_multiplying(level: Level, full_scale: FullScale) -> Text {

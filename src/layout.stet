@@ -59,8 +59,14 @@ pub fn error_page(request: Request, failure: error.Error) -> Response {
   respond("That didn't work", "<p>{explanation(failure)}</p>", failure.status)
 }
 
-// The library's errors about accounts have only a code, such as "taken".
 fn explanation(failure: error.Error) -> Text {
+  if failure.sentence() is some((template, values)) {
+    var sentence = copy template
+    for (name, value) in values { sentence = sentence.replace("\{{name}}", value) }
+    return sentence
+  }
+
+  // The library's errors about accounts have only a code, such as "taken".
   match failure.server_kind() {
     :name_taken => "Someone already has that name."
     :bad_name | :name_size => "A name has to have 1 to 64 visible characters."

@@ -31,7 +31,8 @@ test "each page is only for those who may see it" {
 fn set_up(name: Str) -> Customer {
   admin = log_in("admin")
   (engineer, drive) = (add_engineer(admin, name), add_drive(admin, "{name}-pump"))
-  _ = upload(drive, example_file)
+  trip = "/trips/{upload(drive, example_file)}"
+  for view in ["/samples.csv"] { _ = engineer.get("{trip}{view}?from_ms=0&to_ms=1") }
   _ = add_engineer(admin, "{name}-leaver")
   leaver = between(admin.get("/people").body, "{name}-leaver</td>", "/remove").cut_last('/').1
   _ = admin.post("/people/{leaver else panic("the page has their id")}/remove", "", :form)

@@ -1,5 +1,6 @@
 // Steps that the scenes share. A scene runs the real server on a simulated network, disk and clock.
 import server/scenarios { TestClient, anonymous, as_user, checkpoint, start }
+import ./examples { zoom_file }
 import ./main
 
 const admin_settings: [Str; 2] = ["ADMIN_NAME=admin", "ADMIN_PASSWORD=admin password"]
@@ -106,4 +107,13 @@ pub fn table_rows(body: Str) -> List<Text> {
 pub fn add_engineer(admin: TestClient, name: Str) -> TestClient {
   expect admin.post("/people", "name={name}&password={name}+password", :form).status() == 303
   log_in(name)
+}
+
+// Runs a scene with someone who is signed in, and the address of pump's trip from `zoom_file`.
+pub fn with_zoom_example(scene: fn(TestClient, Str)) {
+  with_server(() => {
+    admin = log_in("admin")
+    expect admin.post("/drives", "name=pump&pre_trigger=4", :form).status() == 303
+    scene(admin, "/trips/{upload(issue_key(admin, "pump"), zoom_file)}")
+  })
 }

@@ -1,0 +1,28 @@
+// How an address names a window.
+import error
+import server/http
+import ./capture { Capture, Milliseconds }
+import ./window { Time, Window }
+
+// As Decimals, these would refuse 0.1000000, which is no finer than 0.1.
+pub data WindowQuery { from_ms: Text?, to_ms: Text? }
+
+pub WindowQuery is http.Query
+
+// Fails with 400 if a time is bad, or the window has no sample.
+pub fn WindowQuery.window_of(self, unwound: Capture) -> Window {
+  (from, to) = (read_time("from_ms", @from_ms), read_time("to_ms", @to_ms))
+  window.between(unwound, from, to)
+    else fail error.with_sentence(
+      error.bad_request("the window has no sample"),
+      `That window has no sample. The capture runs from {first} ms to {last} ms.`,
+      [("first", unwound.offset_text(0)), ("last", unwound.offset_text(unwound.length - 1))],
+    )
+}
+
+fn read_time(name: Literal, given: Text?) -> Time? {
+  if Milliseconds.read(try given) is some(number) and Time.of(number) is some(time) { return time }
+  fail error.bad_request(
+    "{name} has to be a number from -1000000000 to 1000000000, and no finer than a nanosecond."
+  )
+}
