@@ -8,6 +8,7 @@ import ./layout
 import ./peak
 import ./sketch
 import ./state { database }
+import ./window
 
 pub fn add_routes(edit router: http.Router<Text>) { router.read("GET /trips/:id/compare", compare) }
 
@@ -19,7 +20,7 @@ fn compare(_: SignedIn<Text>, request: Request, id: Str) -> Response {
     """
       <p><a href="/trips/{id}">Back to the trip</a></p>
       <p>{sketch.legend}</p>
-      {sketch.draw(unwound, every_phase)}
+      {sketch.draw(unwound, window.whole(unwound), every_phase)}
       <table>
       <thead><tr><th>Phase</th><th>Peak (A)</th><th>Time of peak (ms)</th>
       <th>Lowest (A)</th><th>Highest (A)</th><th>At the trigger (A)</th></tr></thead>

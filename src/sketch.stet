@@ -3,6 +3,7 @@ import markup
 import ./amps
 import ./capture { Capture, max_phases }
 import ./peak
+import ./window { Window }
 
 // The plot's size and position, in the SVG's units.
 const plot_width = 1000
@@ -13,27 +14,28 @@ const plot_top = 26
 // These stay distinct for people who are color-blind.
 const colors: [Str; max_phases] = ["#0072b2", "#d55e00", "#009e73", "#cc79a7", "#e69f00", "#444444"]
 
-// Draws the phases with these indexes. All sketches of a capture have the same axes, which reach
+// Draws the phases with these indexes. All sketches of a window have the same axes, which reach
 // from its first sample to its last, and to plus and minus its peak.
-pub fn draw(unwound: Capture, phase_indexes: [Int]) -> Html {
-  // A capture of zeros still needs an axis.
-  reach: amps.Level = max(peak.of_capture(unwound).magnitude, 1)
-  axes = Axes { last_position: unwound.length - 1, reach }
+pub fn draw(unwound: Capture, shown: Window, phase_indexes: [Int]) -> Html {
+  require shown.last < unwound.length
+
+  // A window of zeros still needs an axis.
+  reach: amps.Level = max(peak.of_window(unwound, shown).magnitude, 1)
+  axes = Axes { shown, reach }
   traces = phase_indexes.map(at => trace_of(unwound.phases[at].samples, axes, colors[at]))
   names = phase_indexes.map(at => unwound.phases[at].name).join(", ")
   (right, bottom) = (plot_left + plot_width, plot_top + plot_height)
-  trigger_x = axes.x(unwound.pre_trigger)
   """
     <svg viewBox="0 0 {right + plot_left} {bottom + 42}" role="img" font-size="13" fill="#566372">
     <title>Current in {names}</title>
     <rect x="{plot_left}" y="{plot_top}" width="{plot_width}" height="{plot_height}" fill="#f4f6f9"/>
     <line x1="{plot_left}" x2="{right}" y1="{axes.y(0)}" y2="{axes.y(0)}" stroke="#c3cbd5"/>
     {traces}
-    <line x1="{trigger_x}" x2="{trigger_x}" y1="{plot_top}" y2="{bottom}" stroke="#1c2530" stroke-dasharray="5 4"/>
+    {trigger_line(axes, unwound.pre_trigger)}
     <text x="{plot_left}" y="{plot_top - 8}">{amps.text(reach, unwound.full_scale)} A</text>
     <text x="{plot_left}" y="{bottom + 18}">{amps.text(-reach, unwound.full_scale)} A</text>
-    <text x="{plot_left}" y="{bottom + 36}">{unwound.offset_text(0)} ms</text>
-    <text x="{right}" y="{bottom + 36}" text-anchor="end">{unwound.offset_text(axes.last_position)} ms</text>
+    <text x="{plot_left}" y="{bottom + 36}">{unwound.offset_text(shown.first)} ms</text>
+    <text x="{right}" y="{bottom + 36}" text-anchor="end">{unwound.offset_text(shown.last)} ms</text>
     </svg>
     """
 }
@@ -45,13 +47,13 @@ pub fn swatch(phase_index: Int) -> Html {
   "<svg width='12' height='12'><rect width='12' height='12' fill='{colors[phase_index]}'/></svg>"
 }
 
-data Axes { last_position: Size, reach: Int }
+data Axes { shown: Window, reach: Int }
 
 // Every caller of these two has to prove that its point is inside the plot.
 fn Axes.x(self, position: Int) -> Text {
-  proved require 0 <= position <= @last_position and @last_position > 0
+  proved require @shown.first <= position <= @shown.last
 
-  (F64(plot_left) + F64(position * plot_width) / F64(@last_position)).to_fixed(1)
+  x_between(@shown.first, @shown.last, position)
 }
 
 fn Axes.y(self, sample: Int) -> Text {
@@ -60,12 +62,33 @@ fn Axes.y(self, sample: Int) -> Text {
   (F64(plot_top) + F64((@reach - sample) * plot_height) / F64(2 * @reach)).to_fixed(1)
 }
 
-fn trace_of(samples: [i16], axes: Axes, color: Str) -> Html {
-  proved require samples.size == axes.last_position + 1 and axes.last_position > 0
-  proved require axes.reach > 0 and every sample in samples { -axes.reach <= sample <= axes.reach }
+// Where a value falls on an axis that runs across the plot. A lone value goes in the middle.
+fn x_between(first: Int, last: Int, value: Int) -> Text {
+  proved require first <= value <= last
 
-  points = outline(samples, plot_width).map(at => "{axes.x(at)},{axes.y(samples[at])}").join(" ")
-  peak_at = peak.of_samples(samples).position
+  if first == last { return F64(plot_left + plot_width / 2).to_fixed(1) }
+  (F64(plot_left) + F64((value - first) * plot_width) / F64(last - first)).to_fixed(1)
+}
+
+fn trigger_line(axes: Axes, trigger: Int) -> Html {
+  if not axes.shown.has(trigger) { return "" }
+  x = axes.x(trigger)
+  """
+    <line x1="{x}" x2="{x}" y1="{plot_top}" y2="{plot_top + plot_height}" stroke="#1c2530" stroke-dasharray="5 4"/>
+    """
+}
+
+fn trace_of(samples: [i16], axes: Axes, color: Str) -> Html {
+  proved require axes.shown.last < samples.size and axes.reach > 0
+  proved require every at in axes.shown.first..=axes.shown.last {
+    -axes.reach <= samples[at] <= axes.reach
+  }
+
+  part = axes.shown.part_of(samples)
+  points = outline(part, plot_width)
+    .map(at => "{axes.x(axes.shown.first + at)},{axes.y(part[at])}")
+    .join(" ")
+  peak_at = peak.of_phase(samples, axes.shown).position
   """
     <polyline points="{points}" fill="none" stroke="{color}" stroke-width="1.2" stroke-linejoin="round"/>
     <circle cx="{axes.x(peak_at)}" cy="{axes.y(samples[peak_at])}" r="4" fill="{color}"/>
@@ -79,6 +102,11 @@ fn outline(samples: [i16], columns: Int) -> List<Int> {
   claim every at in result { 0 <= at < samples.size }
   claim result.is_sorted()
   claim result.has(0) and result.has(samples.size - 1)
+
+  // Nothing is thinned unless there are more samples than columns.
+  claim if samples.size <= columns {
+    every at in 0..samples.size { result.has(at) }
+  }
 
   // No spike is hidden.
   claim every at in 0..samples.size {

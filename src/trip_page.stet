@@ -9,6 +9,7 @@ import ./layout
 import ./peak { Peak }
 import ./sketch
 import ./state { database, Trip }
+import ./window
 
 pub fn add_routes(edit router: http.Router<Text>) { router.stream("GET /trips/:id", send_trip) }
 
@@ -52,7 +53,7 @@ fn phase_section(unwound: Capture, at: Int) -> Html {
   """
     <h2>Phase {phase.name}</h2>
     <p>Peak {peak_link(unwound, peak.of_samples(phase.samples))}</p>
-    {sketch.draw(unwound, [at])}
+    {sketch.draw(unwound, window.whole(unwound), [at])}
     """
 }
 

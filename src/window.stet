@@ -10,6 +10,15 @@ pub fn Window.is_whole(self, unwound: Capture) -> Bool { self == whole(unwound) 
 
 pub fn Window.has(self, position: Int) -> Bool { @first <= position <= @last }
 
+pub fn Window.size(self) -> Size { @last - @first + 1 }
+
+// The window's part of a phase's samples.
+pub fn Window.part_of(self, samples: [i16]) -> [i16] {
+  require @last < samples.size
+
+  samples[@first..@last + 1]
+}
+
 // A time from the trigger that a window may start or end at. Every sample's time is one.
 pub type Time = Milliseconds where -1_000_000_000 <= it <= 1_000_000_000
 
