@@ -8,33 +8,40 @@ import ./layout
 import ./peak
 import ./sketch
 import ./state { database }
-import ./window
+import ./view { View }
+import ./window { Window }
+import ./window_query { WindowQuery }
 
 pub fn add_routes(edit router: http.Router<Text>) { router.read("GET /trips/:id/compare", compare) }
 
-fn compare(_: SignedIn<Text>, request: Request, id: Str) -> Response {
+fn compare(_: SignedIn<Text>, request: Request, id: Str, query: WindowQuery) -> Response {
   (trip, unwound) = database.read(request, state => state.trip_with_capture(id))
+  shown = query.window_of(unwound)
+  view = View { page: :comparison, id, unwound, shown }
+  summary: Html = if view.is_whole() { "" } else { "<dl>{view.summary()}</dl>" }
+  within = view.qualifier()
   every_phase = List.filled_by(unwound.phases.size, at => Int(at))
   layout.respond(
     "Phases of {trip.drive} at {trip.tripped_at}",
     """
-      <p><a href="/trips/{id}">Back to the trip</a></p>
-      <p>{sketch.legend}</p>
-      {sketch.draw(unwound, window.whole(unwound), every_phase)}
+      <p><a href="{view.address_of(:trip_page)}">Back to the trip</a></p>
+      {summary}
+      {view.legend()}
+      {sketch.draw(unwound, shown, every_phase)}
       <table>
-      <thead><tr><th>Phase</th><th>Peak (A)</th><th>Time of peak (ms)</th>
-      <th>Lowest (A)</th><th>Highest (A)</th><th>At the trigger (A)</th></tr></thead>
-      <tbody>{every_phase.map(at => row(unwound, at))}</tbody>
+      <thead><tr><th>Phase</th><th>Peak{within} (A)</th><th>Time of peak{within} (ms)</th>
+      <th>Lowest{within} (A)</th><th>Highest{within} (A)</th><th>At the trigger (A)</th></tr></thead>
+      <tbody>{every_phase.map(at => row(unwound, shown, at))}</tbody>
       </table>
       """,
   )
 }
 
-fn row(unwound: Capture, at: Int) -> Html {
+fn row(unwound: Capture, shown: Window, at: Int) -> Html {
   phase = unwound.phases[at]
-  found = peak.of_samples(phase.samples)
-  lowest = phase.samples.min() else panic("a phase has samples")
-  highest = phase.samples.max() else panic("a phase has samples")
+  found = peak.of_phase(phase.samples, shown)
+  lowest = shown.part_of(phase.samples).min() else panic("a window has samples")
+  highest = shown.part_of(phase.samples).max() else panic("a window has samples")
   """
     <tr><td>{sketch.swatch(at)} {phase.name}</td>
     <td>{amps.text(found.magnitude, unwound.full_scale)}</td>

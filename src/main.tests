@@ -32,7 +32,10 @@ fn set_up(name: Str) -> Customer {
   admin = log_in("admin")
   (engineer, drive) = (add_engineer(admin, name), add_drive(admin, "{name}-pump"))
   trip = "/trips/{upload(drive, example_file)}"
-  for view in ["/samples.csv"] { _ = engineer.get("{trip}{view}?from_ms=0&to_ms=1") }
+  for view in ["", "/compare", "/samples.csv"] {
+    _ = engineer.get("{trip}{view}?from_ms=0&to_ms=1")
+  }
+
   _ = add_engineer(admin, "{name}-leaver")
   leaver = between(admin.get("/people").body, "{name}-leaver</td>", "/remove").cut_last('/').1
   _ = admin.post("/people/{leaver else panic("the page has their id")}/remove", "", :form)

@@ -117,3 +117,32 @@ pub fn with_zoom_example(scene: fn(TestClient, Str)) {
     scene(admin, "/trips/{upload(issue_key(admin, "pump"), zoom_file)}")
   })
 }
+
+// Where the first link after this text leads.
+pub fn link_after(body: Str, text: Str) -> Text {
+  quoted = between(body.cut_text(text).1 else panic("the text is missing"), "<a href=", ">")
+  quoted[1..quoted.size - 1].replace("&amp;", "&")
+}
+
+// Where the link with this label leads, if the page has one.
+pub fn link_to(body: Str, label: Str) -> Text? {
+  (before, after) = body.cut_text("\">{label}</a>")
+  _ = try after
+  before.cut_last('"').1.map(address => address.replace("&amp;", "&"))
+}
+
+// Opens the link with this label, and returns the reply's body.
+pub fn follow(reader: TestClient, body: Str, label: Str) -> Text {
+  reply = reader.get(link_to(body, label) else panic("the link is missing"))
+  expect reply.status() == 200
+  reply.body
+}
+
+// The positions of the rows in a trip's table.
+pub fn positions(body: Str) -> List<Int> {
+  table_rows(body).map(row => row.cut(',').0.to_int() else panic("a row starts with its position"))
+}
+
+pub fn from_to(first: Int, last: Int) -> List<Int> {
+  List.filled_by(last - first + 1, at => first + at)
+}

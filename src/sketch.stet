@@ -40,8 +40,6 @@ pub fn draw(unwound: Capture, shown: Window, phase_indexes: [Int]) -> Html {
     """
 }
 
-pub const legend = "In a sketch, the dashed line is the trigger, and a dot marks a phase's peak."
-
 // A square of the color that the phase with this index is drawn in.
 pub fn swatch(phase_index: Int) -> Html {
   "<svg width='12' height='12'><rect width='12' height='12' fill='{colors[phase_index]}'/></svg>"

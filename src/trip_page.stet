@@ -6,61 +6,72 @@ import server/verbs { Verbs }
 import ./amps
 import ./capture { Capture }
 import ./layout
-import ./peak { Peak }
+import ./peak
 import ./sketch
 import ./state { database, Trip }
-import ./window
+import ./view { View }
+import ./window_query { WindowQuery }
 
 pub fn add_routes(edit router: http.Router<Text>) { router.stream("GET /trips/:id", send_trip) }
 
 // The table can run to tens of megabytes, so it's sent a row at a time.
-fn send_trip(_: SignedIn<Text>, edit out: http.Stream, request: Request, id: Str) {
+fn send_trip(
+  _: SignedIn<Text>,
+  edit out: http.Stream,
+  request: Request,
+  id: Str,
+  query: WindowQuery,
+) {
   (trip, unwound) = database.read(request, state => state.trip_with_capture(id))
+  shown = query.window_of(unwound)
+  view = View { page: :trip_page, id, unwound, shown }
   page.send_with(edit out, 200, [], fill: to => {
     to.add(layout.opening("Trip of {trip.drive} at {trip.tripped_at}"))
-    to.add(links(id))
-    to.add(summary(trip, unwound))
-    for at in 0..unwound.phases.size { to.add(phase_section(unwound, at)) }
+    to.add(links(view))
+    to.add(summary(trip, view))
+    for at in 0..unwound.phases.size { to.add(phase_section(view, at)) }
     to.add(table_opening(unwound))
-    for position in 0..unwound.length { to.add(row(unwound, position)) }
+    for position in shown.first..=shown.last { to.add(row(unwound, position)) }
     to.add("</tbody></table>{layout.closing}")
   })
 }
 
-fn links(id: Str) -> Html {
+fn links(view: View) -> Html {
   """
-    <p><a href="/trips/{id}/compare">Compare the phases</a> ·
-    <a href="/trips/{id}/samples.csv">Download the samples (CSV)</a> ·
-    <a href="/trips/{id}/capture.json">Download the raw file</a></p>
+    <p><a href="{view.address_of(:comparison)}">Compare the phases</a> ·
+    <a href="{view.address_of(:csv)}">Download the samples (CSV)</a> ·
+    <a href="/trips/{view.id}/capture.json">Download the raw file</a></p>
     """
 }
 
-fn summary(trip: Trip, unwound: Capture) -> Html {
+fn summary(trip: Trip, view: View) -> Html {
+  unwound = view.unwound
   """
     <dl>
-    <dt>Peak current</dt><dd>{peak_link(unwound, peak.of_capture(unwound))}</dd>
+    {view.summary()}
     <dt>Full scale</dt><dd>{amps.text(32_768, unwound.full_scale)} A</dd>
     <dt>Samples</dt><dd>{unwound.length} per phase, {unwound.sample_period_ns} ns apart</dd>
-    <dt>Trigger</dt><dd><a href="#at-{unwound.pre_trigger}">Position {unwound.pre_trigger}</a></dd>
+    <dt>Trigger</dt><dd><a href="{view.row_address(unwound.pre_trigger)}">Position {unwound.pre_trigger}</a></dd>
     <dt>Received</dt><dd>{trip.received_at}</dd>
     </dl>
-    <p>{sketch.legend}</p>
+    {view.legend()}
     """
 }
 
-fn phase_section(unwound: Capture, at: Int) -> Html {
-  phase = unwound.phases[at]
+fn phase_section(view: View, at: Int) -> Html {
+  phase = view.unwound.phases[at]
+  var peaks: Html = "<p>Peak {view.peak_link(peak.of_samples(phase.samples))}</p>"
+  if not view.is_whole() {
+    peaks.add(
+      "<p>Peak in this window {view.peak_link(peak.of_phase(phase.samples, view.shown))}</p>"
+    )
+  }
+
   """
     <h2>Phase {phase.name}</h2>
-    <p>Peak {peak_link(unwound, peak.of_samples(phase.samples))}</p>
-    {sketch.draw(unwound, window.whole(unwound), [at])}
+    {peaks}
+    {sketch.draw(view.unwound, view.shown, [at])}
     """
-}
-
-// A peak's current and time, as a link to its row of the table.
-fn peak_link(unwound: Capture, found: Peak) -> Html {
-  current = amps.text(found.magnitude, unwound.full_scale)
-  "<a href='#at-{found.position}'>{current} A at {unwound.offset_text(found.position)} ms</a>"
 }
 
 fn table_opening(unwound: Capture) -> Html {

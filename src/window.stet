@@ -48,3 +48,48 @@ spec fn is_between(unwound: Capture, position: Int, from: Time?, to: Time?) -> B
   (if from is some(time) { time.units <= nanoseconds })
     and (if to is some(time) { nanoseconds <= time.units })
 }
+
+// A link names a window by the times of its first and last samples.
+pub proof fn its_own_times_give_it_back(unwound: Capture, shown: Window) {
+  require shown.last < unwound.length
+  claim between(unwound, unwound.offset(shown.first), unwound.offset(shown.last)) == shown
+}
+
+// Returns this window if it has the position, and otherwise the samples around that.
+pub fn Window.showing(self, unwound: Capture, position: Size) -> Window {
+  require @last < unwound.length, position < unwound.length
+  claim result.first <= position <= result.last < unwound.length
+  claim if @first <= position <= @last {
+    result == self
+  } else {
+    is_centered(result, unwound.length, position, 200)
+  }
+
+  if @has(position) { self } else { around(unwound, position) }
+}
+
+fn around(unwound: Capture, position: Size) -> Window { centered(unwound, position, 200) }
+
+fn centered(unwound: Capture, middle: Size, size: Size) -> Window {
+  fitted(unwound, middle - size / 2, size)
+}
+
+// Slides a window that overhangs the capture back in, and shrinks it only if the capture is
+// shorter.
+fn fitted(unwound: Capture, first: Int, size: Size) -> Window {
+  require size > 0
+
+  kept = min(size, unwound.length)
+  start = first.clamp(0, unwound.length - kept)
+  Window { first: start, last: start + kept - 1 }
+}
+
+// Whether a window has as many of `size` samples as a capture of this length allows, and its middle
+// is as near to `middle` as the capture's ends allow.
+spec fn is_centered(shown: Window, length: Int, middle: Int, size: Int) -> Bool {
+  count = shown.last - shown.first + 1
+  shown.last < length
+    and count == min(size, length)
+    and (shown.first + count / 2 <= middle or shown.first == 0)
+    and (shown.first + count / 2 >= middle or shown.last == length - 1)
+}

@@ -26,3 +26,9 @@ fn read_time(name: Literal, given: Text?) -> Time? {
     "{name} has to be a number from -1000000000 to 1000000000, and no finer than a nanosecond."
   )
 }
+
+// The query string that names this window, with its question mark. The whole capture needs none.
+pub fn text(unwound: Capture, shown: Window) -> Text {
+  if shown.is_whole(unwound) { return "" }
+  "?from_ms={unwound.offset_text(shown.first)}&to_ms={unwound.offset_text(shown.last)}"
+}

@@ -8,7 +8,7 @@ test "a time may be written in any way that's exact" {
   expect query.window_of(capture_of([[0, 0, 0, 0]])) == Window { first: 2, last: 2 }
 }
 
-const views: [Str; 1] = ["/samples.csv"]
+const views: [Str; 3] = ["", "/compare", "/samples.csv"]
 
 test "a window with no sample gets 400, with the capture's first and last times" with scenarios {
   with_zoom_example((reader, trip) => {
