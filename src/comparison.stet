@@ -26,6 +26,7 @@ fn compare(_: SignedIn<Text>, request: Request, id: Str, query: WindowQuery) -> 
     """
       <p><a href="{view.address_of(:trip_page)}">Back to the trip</a></p>
       {summary}
+      {view.controls()}
       {view.legend()}
       {sketch.draw(unwound, shown, every_phase)}
       <table>

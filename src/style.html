@@ -6,6 +6,7 @@ nav form { margin: 0 0 0 auto }
 main { max-width: 70em; margin: 0 auto; padding: 0 1.5em 3em }
 a { color: #0b5cad }
 form { display: flex; flex-wrap: wrap; gap: .5em 1em; align-items: end; margin: 1em 0 }
+.moves { display: flex; flex-wrap: wrap; gap: .2em 1.5em }
 td form { display: inline-flex; margin: 0 }
 label { display: grid; font-size: .9em }
 input, select, button { font: inherit; padding: .2em .5em }

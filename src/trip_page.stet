@@ -54,6 +54,7 @@ fn summary(trip: Trip, view: View) -> Html {
     <dt>Trigger</dt><dd><a href="{view.row_address(unwound.pre_trigger)}">Position {unwound.pre_trigger}</a></dd>
     <dt>Received</dt><dd>{trip.received_at}</dd>
     </dl>
+    {view.controls()}
     {view.legend()}
     """
 }

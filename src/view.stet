@@ -3,14 +3,10 @@ import markup
 import ./amps
 import ./capture { Capture }
 import ./peak { Peak }
-import ./window { Window }
+import ./window { Move, Window }
 import ./window_query
 
-pub table Target | suffix: Str {
-  trip_page      | ""
-  comparison     | "/compare"
-  csv            | "/samples.csv"
-}
+pub type Target = trip_page | comparison | csv
 
 // One page of the trip with this id, which shows this window of its capture.
 pub data View { page: Target, id: Str, unwound: read Capture, shown: Window }
@@ -22,7 +18,36 @@ pub fn View.is_whole(self) -> Bool { @shown.is_whole(@unwound) }
 pub fn View.address_of(self, target: Target) -> Text { @address(target, @shown) }
 
 fn View.address(self, target: Target, chosen: Window) -> Text {
-  "/trips/{@id}{target.suffix}{window_query.text(@unwound, chosen)}"
+  "{@path(target)}{window_query.text(@unwound, chosen)}"
+}
+
+fn View.path(self, target: Target) -> Href {
+  match target {
+    :trip_page => "/trips/{@id}"
+    :comparison => "/trips/{@id}/compare"
+    :csv => "/trips/{@id}/samples.csv"
+  }
+}
+
+// The form that chooses a window, and the links that move it.
+pub fn View.controls(self) -> Html {
+  var links = List<Html>()
+  for move in Move.all {
+    moved = @shown.after(move, @unwound)
+    if moved != @shown {
+      links.push("<a href=\"{@address(@page, moved)}\">{move.label}</a>\n")
+    }
+  }
+
+  (from, to) = (@unwound.offset_text(@shown.first), @unwound.offset_text(@shown.last))
+  """
+    <form action="{@path(@page)}">
+      <label>From (ms) <input name="from_ms" type="number" step="any" value="{from}"></label>
+      <label>To (ms) <input name="to_ms" type="number" step="any" value="{to}"></label>
+      <button>Show</button>
+    </form>
+    <p class="moves">{links}</p>
+    """
 }
 
 // The address of a row of the table, in this window if it has that row.

@@ -1,5 +1,6 @@
 // The run of a capture's samples that a page or a download shows.
 import ./capture { Capture, Milliseconds }
+import ./peak
 
 // The positions are the whole capture's, and both are included.
 pub data Window { first: Size, last: Size } where first <= last < capture.max_samples
@@ -54,6 +55,49 @@ pub proof fn its_own_times_give_it_back(unwound: Capture, shown: Window) {
   require shown.last < unwound.length
   claim between(unwound, unwound.offset(shown.first), unwound.offset(shown.last)) == shown
 }
+
+pub table Move   | label: Str {
+  zoom_in        | "Zoom in"
+  zoom_out       | "Zoom out"
+  earlier        | "Earlier"
+  later          | "Later"
+  around_trigger | "Around the trigger"
+  around_peak    | "Around the peak"
+  whole_capture  | "Whole capture"
+}
+
+pub fn Window.after(self, move: Move, unwound: Capture) -> Window {
+  require @last < unwound.length
+  spec n = @last - @first + 1
+  spec middle = @first + n / 2
+  claim match move {
+    :zoom_in => is_centered(result, unwound.length, middle, (n + 1) / 2)
+    :zoom_out => is_centered(result, unwound.length, middle, 2 * n)
+    :earlier => is_centered(result, unwound.length, middle - (n + 1) / 2, n)
+    :later => is_centered(result, unwound.length, middle + (n + 1) / 2, n)
+    :around_trigger => is_centered(result, unwound.length, unwound.pre_trigger, 200)
+    :around_peak => is_centered(result, unwound.length, peak.of_capture(unwound).position, 200)
+    :whole_capture => result.first == 0 and result.last == unwound.length - 1
+  }
+
+  // Zooming in shows nothing new, zooming out loses nothing, and stepping along skips no sample.
+  claim if move is :zoom_in { @first <= result.first and result.last <= @last }
+  claim if move is :zoom_out { result.first <= @first and @last <= result.last }
+  claim if move is :earlier | :later { result.first <= @last + 1 and @first <= result.last + 1 }
+
+  half = @size().ceil_div(2)
+  match move {
+    :zoom_in => centered(unwound, @middle(), half)
+    :zoom_out => centered(unwound, @middle(), 2 * @size())
+    :earlier => fitted(unwound, @first - half, @size())
+    :later => fitted(unwound, @first + half, @size())
+    :around_trigger => around(unwound, unwound.pre_trigger)
+    :around_peak => around(unwound, peak.of_capture(unwound).position)
+    :whole_capture => whole(unwound)
+  }
+}
+
+fn Window.middle(self) -> Size { @first + @size() / 2 }
 
 // Returns this window if it has the position, and otherwise the samples around that.
 pub fn Window.showing(self, unwound: Capture, position: Size) -> Window {
