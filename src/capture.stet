@@ -67,7 +67,17 @@ pub fn Capture.offset_text(self, position: Size) -> Text {
   claim terminates
   claim never panics
 
-  decimals.quotient(@offset(position).units, 1_000_000)
+  time_text(@offset(position).units)
+}
+
+// Any time in milliseconds, with all of its digits.
+pub fn time_text(nanoseconds: Int) -> Text {
+  require nanoseconds > Int.min_value()
+  claim decimals.spells(result, nanoseconds, 1_000_000)
+  claim terminates
+  claim never panics
+
+  decimals.quotient(nanoseconds, 1_000_000)
 }
 
 // Why a file can't be unwound.

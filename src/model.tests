@@ -6,7 +6,9 @@ import server/scenarios { TestClient }
 import ./amps { FullScale }
 import ./capture { Nanoseconds }
 import ./examples { by_multiplying }
-import ./scenes { add_drive, between, issue_key, listed, log_in, table_rows, upload, with_server }
+import ./scenes {
+  add_drive, all_between, between, issue_key, listed, log_in, table_rows, upload, with_server,
+}
 
 with scenarios
 
@@ -41,9 +43,11 @@ fn Recording.file(self) -> Text {
 
 fn Recording.amps(self, level: Int) -> Text { by_multiplying(level, @full_scale) }
 
-fn Recording.ms(self, at: Int) -> Text {
-  decimal.text((at - @pre_trigger) * @period_ns, 6).without_trailing_zeros()
-}
+fn Recording.ns(self, at: Int) -> Int { (at - @pre_trigger) * @period_ns }
+
+fn in_ms(ns: Int) -> Text { decimal.text(ns, 6).without_trailing_zeros() }
+
+fn Recording.ms(self, at: Int) -> Text { in_ms(@ns(at)) }
 
 // The largest absolute sample, and the first position where a signal reaches it.
 fn peak_of(signals: [List<i16>]) -> (Int, Int) {
@@ -76,9 +80,18 @@ fn Recording.y(self, sample: Int) -> Text {
   (26.0 + F64(90 * (@reach() - sample)) / F64(@reach())).to_fixed(1)
 }
 
-// The text between each `opening` and the next `closing`.
-fn all_between(text: Str, opening: Str, closing: Str) -> List<Text> {
-  text.split_text(opening).list()[1..].map(rest => copy rest.cut_text(closing).0)
+// The times of the ticks from one time to another, in nanoseconds.
+fn ticks_of(from: Int, to: Int) -> List<Int> {
+  var power = 1
+  loop {
+    for step in [power, 2 * power, 5 * power] {
+      nearby = List.filled_by(13, n => (from / step - 1 + n) * step)
+      inside = nearby.filter(time => from <= time <= to)
+      if inside.size <= 10 { return inside }
+    }
+
+    power *= 10
+  }
 }
 
 fn Recording.check_sketch(self, svg: Str, phases: [Int]) {
@@ -92,15 +105,20 @@ fn Recording.check_sketch(self, svg: Str, phases: [Int]) {
     "cx=\"{@x(at)}\" cy=\"{@y(@signals[phase][at])}\""
   })
 
-  lines = all_between(svg, "<line ", " stroke")
-  expect lines == [
-    `x1="6" x2="1006" y1="116.0" y2="116.0"`,
-    "x1=\"{@x(@pre_trigger)}\" x2=\"{@x(@pre_trigger)}\" y1=\"26\" y2=\"206\"",
-  ]
+  (from, to) = (@ns(0), @ns(@length() - 1))
+  times = ticks_of(from, to)
+  tick_xs = times.map(time => (6.0 + F64(1000 * (time - from)) / F64(to - from)).to_fixed(1))
+  var lines: List<Text> = [`x1="6" x2="1006" y1="116.0" y2="116.0"`]
+  lines.push("x1=\"{@x(@pre_trigger)}\" x2=\"{@x(@pre_trigger)}\" y1=\"26\" y2=\"206\"")
+  lines.push(`x1="6" x2="1006" y1="232" y2="232"`)
+  for x in tick_xs { lines.push("x1=\"{x}\" x2=\"{x}\" y1=\"232\" y2=\"237\"") }
+  expect all_between(svg, "<line ", " stroke") == lines
+  expect all_between(between(svg, "<g ", "</g>"), `<text x="`, `"`) == tick_xs
 
   labels = all_between(svg, "<text ", "</text>").map(label => between(label, ">", "<"))
   (top, bottom) = (@amps(@reach()), @amps(-@reach()))
-  expect labels == ["{top} A", "{bottom} A", "{@ms(0)} ms", "{@ms(@length() - 1)} ms"]
+  expect labels[..4] == ["{top} A", "{bottom} A", "{in_ms(from)} ms", "{in_ms(to)} ms"]
+  expect labels[4..] == times.map(time => in_ms(time))
 }
 
 fn Recording.check_trip_page(self, body: Str) {

@@ -82,6 +82,17 @@ pub fn between(text: Str, opening: Str, closing: Str) -> Text {
   rest.cut_text(closing).0
 }
 
+// The text between each `opening` and the next `closing`.
+pub fn all_between(text: Str, opening: Str, closing: Str) -> List<Text> {
+  text.split_text(opening).list()[1..].map(rest => copy rest.cut_text(closing).0)
+}
+
+// The labels of the ticks in a page's first sketch, with spaces between them.
+pub fn tick_labels(body: Str) -> Text {
+  labels = all_between(between(body, `class="ticks"`, "</g>"), "<text ", "</text>")
+  labels.map(label => between(label, ">", "<")).join(" ")
+}
+
 // Uploads a file that has to be accepted, and returns its trip's id.
 pub fn upload(drive: TestClient, file: Str) -> Text {
   reply = drive.post("/api/trips", file)

@@ -3,6 +3,7 @@ import markup
 import ./amps
 import ./capture { Capture, max_phases }
 import ./peak
+import ./ticks
 import ./window { Window }
 
 // The plot's size and position, in the SVG's units.
@@ -10,6 +11,13 @@ const plot_width = 1000
 const plot_height = 180
 const plot_left = 6
 const plot_top = 26
+
+// The time axis is below the label of the lowest current.
+const time_axis_y = plot_top + plot_height + 26
+
+// Room on each side for half of a tick's label. Where there are several ticks, a label has at most
+// 10 characters, and they're over 90 units apart.
+const margin = 44
 
 // These stay distinct for people who are color-blind.
 const colors: [Str; max_phases] = ["#0072b2", "#d55e00", "#009e73", "#cc79a7", "#e69f00", "#444444"]
@@ -26,7 +34,7 @@ pub fn draw(unwound: Capture, shown: Window, phase_indexes: [Int]) -> Html {
   names = phase_indexes.map(at => unwound.phases[at].name).join(", ")
   (right, bottom) = (plot_left + plot_width, plot_top + plot_height)
   """
-    <svg viewBox="0 0 {right + plot_left} {bottom + 42}" role="img" font-size="13" fill="#566372">
+    <svg viewBox="{-margin} 0 {right + plot_left + 2 * margin} {time_axis_y + 46}" role="img" font-size="13" fill="#566372">
     <title>Current in {names}</title>
     <rect x="{plot_left}" y="{plot_top}" width="{plot_width}" height="{plot_height}" fill="#f4f6f9"/>
     <line x1="{plot_left}" x2="{right}" y1="{axes.y(0)}" y2="{axes.y(0)}" stroke="#c3cbd5"/>
@@ -34,8 +42,9 @@ pub fn draw(unwound: Capture, shown: Window, phase_indexes: [Int]) -> Html {
     {trigger_line(axes, unwound.pre_trigger)}
     <text x="{plot_left}" y="{plot_top - 8}">{amps.text(reach, unwound.full_scale)} A</text>
     <text x="{plot_left}" y="{bottom + 18}">{amps.text(-reach, unwound.full_scale)} A</text>
-    <text x="{plot_left}" y="{bottom + 36}">{unwound.offset_text(shown.first)} ms</text>
-    <text x="{right}" y="{bottom + 36}" text-anchor="end">{unwound.offset_text(shown.last)} ms</text>
+    <text x="{plot_left}" y="{time_axis_y + 40}">{unwound.offset_text(shown.first)} ms</text>
+    <text x="{right}" y="{time_axis_y + 40}" text-anchor="end">{unwound.offset_text(shown.last)} ms</text>
+    {time_axis(unwound.offset(shown.first).units, unwound.offset(shown.last).units)}
     </svg>
     """
 }
@@ -66,6 +75,25 @@ fn x_between(first: Int, last: Int, value: Int) -> Text {
 
   if first == last { return F64(plot_left + plot_width / 2).to_fixed(1) }
   (F64(plot_left) + F64((value - first) * plot_width) / F64(last - first)).to_fixed(1)
+}
+
+// The times are in nanoseconds.
+fn time_axis(first: Int, last: Int) -> Html {
+  proved require first <= last
+
+  marks = ticks.between(first, last).map(time => tick(x_between(first, last, time), time))
+  """
+    <g class="ticks" text-anchor="middle">
+    <line x1="{plot_left}" x2="{plot_left + plot_width}" y1="{time_axis_y}" y2="{time_axis_y}" stroke="#566372"/>
+    {marks}</g>
+    """
+}
+
+fn tick(x: Str, time: Int) -> Html {
+  """
+    <line x1="{x}" x2="{x}" y1="{time_axis_y}" y2="{time_axis_y + 5}" stroke="#566372"/>
+    <text x="{x}" y="{time_axis_y + 20}">{capture.time_text(time)}</text>
+    """
 }
 
 fn trigger_line(axes: Axes, trigger: Int) -> Html {

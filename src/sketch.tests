@@ -1,5 +1,6 @@
 import ./examples { capture_of }
-import ./scenes { between }
+import ./capture { Nanoseconds }
+import ./scenes { all_between, between }
 
 fn draw_whole(samples: List<i16>) -> Text {
   unwound = capture_of([samples])
@@ -69,4 +70,40 @@ test "a window of 1,000 samples is drawn in full, however long the capture" {
   unwound = capture_of([List.filled_by(20_000, at => i16(at))])
   svg = draw(unwound, Window { first: 7_001, last: 8_000 }, [0]).into_text()
   expect between(svg, `points="`, `"`).words().count() == 1_000
+}
+
+// Each character is taken to be 0.65 of the font's size wide, which is more than DejaVu's digits.
+fn check_labels_fit(first: Int, last: Int) {
+  view_box = between(draw_whole([0, 0, 0]), `viewBox="`, `"`).words().filter_map(n => n.to_float())
+  var taken = view_box[0]
+  for label in all_between(time_axis(first, last).text(), "<text ", "</text>") {
+    x = between(label, `x="`, `"`).to_float() else panic("it's a number")
+    half_width = F64(between(label, ">", "<").size) * 0.65 * 13.0 / 2.0
+    expect x - half_width > taken
+    taken = x + half_width
+  }
+
+  expect taken < view_box[0] + view_box[2]
+}
+
+// How many samples from the trigger one can be.
+type Distance = Int where -262_142 <= it <= 262_142
+
+test "no tick's label overlaps another or is clipped" (
+  start: Distance,
+  width: u8,
+  period_ns: Nanoseconds,
+) {
+  check_labels_fit(start * period_ns, min(start + width, 262_142) * period_ns)
+}
+
+test "the longest labels fit, which are those of a few samples far before the trigger" {
+  for power in 0..=9 {
+    for percent in [100, 99, 54, 21] {
+      period_ns = (10.pow(power) * percent).ceil_div(100)
+      for width in 0..12 {
+        check_labels_fit(-262_142 * period_ns, (width - 262_142) * period_ns)
+      }
+    }
+  }
 }

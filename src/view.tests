@@ -1,5 +1,5 @@
 import server/scenarios { TestClient }
-import ./scenes { between, follow, from_to, link_to, positions, with_zoom_example }
+import ./scenes { between, follow, from_to, link_to, positions, tick_labels, with_zoom_example }
 
 with scenarios
 
@@ -47,5 +47,18 @@ test "the form is for the same page, and starts with the times that are shown" {
     form = between(body, "<form action=\"{trip}{page}\">", "</form>")
     expect between(form, `name="from_ms"`, ">").ends_with(`value="-0.1875"`)
     expect between(form, `name="to_ms"`, ">").ends_with(`value="-0.0625"`)
+  })
+}
+
+test "a sketch has ticks, whether it's whole or not" {
+  page = each("", "/compare")
+  with_zoom_example((reader, trip) => {
+    for (query, labels) in [
+      ("", "-0.2 -0.1 0 0.1 0.2 0.3"),
+      ("from_ms=-0.2&to_ms=-0.0625", "-0.18 -0.16 -0.14 -0.12 -0.1 -0.08"),
+      ("from_ms=-0.187499&to_ms=-0.062501", "-0.125"),
+    ] {
+      expect tick_labels(reader.get("{trip}{page}?{query}").body) == labels
+    }
   })
 }
