@@ -33,7 +33,7 @@ fn set_up(name: Str) -> Customer {
   (engineer, drive) = (add_engineer(admin, name), add_drive(admin, "{name}-pump"))
   trip = "/trips/{upload(drive, example_file)}"
   for view in ["", "/compare", "/samples.csv"] {
-    _ = engineer.get("{trip}{view}?from_ms=0&to_ms=1")
+    _ = engineer.get("{trip}{view}?from_ms=0&to_ms=1&around=trigger")
   }
 
   _ = add_engineer(admin, "{name}-leaver")

@@ -188,8 +188,9 @@ fn Recording.check(self) {
     id = upload(issue_key(admin, "pump"), @file())
 
     link = "<a href=\"/trips/{id}\">{tripped_at}</a>"
+    zoom = "<a href=\"/trips/{id}?around=trigger\">Around the trigger</a>"
     expect table_rows(admin.get("/trips").body)
-      == ["{link},pump,{@length()},{@amps(peak_of(@signals).0)}"]
+      == ["{link},pump,{@length()},{@amps(peak_of(@signals).0)},{zoom}"]
     @check_trip(admin, id)
   })
 }

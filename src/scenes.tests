@@ -104,7 +104,7 @@ pub fn upload(drive: TestClient, file: Str) -> Text {
 pub fn listed(client: TestClient, query: Str) -> List<Text> {
   reply = client.get("/trips?{query}")
   expect reply.status() == 200 and reply.body.ends_with("</main>")
-  reply.body.split_text(`href="/trips/`).list()[1..].map(rest => copy rest.cut('"').0)
+  all_between(reply.body, `<tr><td><a href="/trips/`, `"`)
 }
 
 // The body of a page's table, as a line for each row, with commas between its cells.

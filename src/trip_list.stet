@@ -72,13 +72,14 @@ fn date_value(chosen: time.Date?) -> Text { chosen.map(date => "{date}") else ""
 
 const table_opening: Html = """
   <table>
-  <thead><tr><th>Tripped at (UTC)</th><th>Drive</th><th>Samples per phase</th><th>Peak (A)</th></tr></thead>
+  <thead><tr><th>Tripped at (UTC)</th><th>Drive</th><th>Samples per phase</th><th>Peak (A)</th><th>Zoom</th></tr></thead>
   <tbody>
   """
 
 fn row(id: Str, trip: Trip) -> Html {
   """
     <tr><td><a href="/trips/{id}">{trip.tripped_at}</a></td><td>{trip.drive}</td>
-    <td>{trip.length}</td><td>{amps.text(trip.peak, trip.full_scale)}</td></tr>
+    <td>{trip.length}</td><td>{amps.text(trip.peak, trip.full_scale)}</td>
+    <td><a href="/trips/{id}?around=trigger">Around the trigger</a></td></tr>
     """
 }

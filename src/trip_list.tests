@@ -1,7 +1,9 @@
+import json
 import server/scenarios { wait, write }
 import ./examples { example_at, example_file }
 import ./scenes {
-  add_drive, id_of, listed, log_in, remove_person, restart_with_admin, upload, with_server,
+  add_drive, between, follow, from_to, id_of, issue_key, link_after, listed, log_in, positions,
+  tick_labels, remove_person, restart_with_admin, upload, with_server,
 }
 
 with scenarios
@@ -36,6 +38,42 @@ test "a row has the trip's time, drive and peak, and the form keeps its filter" 
     expect body.contains("2027-02-03T04:05:06.000Z</a></td><td>pump</td>\n<td>5</td><td>50</td>")
     expect body.contains(`<option selected="">pump</option>`)
       and body.contains(`value="2027-01-01"`)
+  })
+}
+
+// Six phases of the greatest length, which are 0 but for two samples.
+fn long_file() -> Text {
+  var samples = List.filled(262_144, 0)
+  samples[131_000] = 4_096
+  samples[262_100] = -32_768
+  phases = List.filled_by(6, at => "\{\"name\":\"L{at}\",\"samples\":{json.encode(samples)}}")
+  `{"tripped_at":"2027-01-07T08:00:00Z","sample_period_ns":62500,"full_scale_amps":50,`
+    + "\"write_index\":0,\"trigger_index\":131072,\"phases\":[{phases.join(",")}]}"
+}
+
+test "the list opens a long capture around its trigger, on a small page" {
+  set_time_limit(2m)
+  with_server(() => {
+    admin = log_in("admin")
+    _ = admin.post("/drives", "name=fan&pre_trigger=131072", :form)
+    id = upload(issue_key(admin, "fan"), long_file())
+
+    // The link goes by the trip's own trigger, and not by the drive's setting today.
+    expect admin.post("/drives/fan/pre-trigger", "pre_trigger=1", :form).status() == 303
+    body = follow(admin, admin.get("/trips").body, "Around the trigger")
+    expect positions(body) == from_to(130_972, 131_171) and body.size < 200_000
+    expect between(body, "Peak current", "</a>").ends_with(">50 A at 8189.25 ms")
+    expect between(body, "Peak in this window", "</a>").ends_with(">6.25 A at -4.5 ms")
+    expect tick_labels(body) == "-6 -4 -2 0 2 4 6"
+
+    at_peak = follow(admin, body, "Around the peak")
+    expect positions(at_peak) == from_to(261_944, 262_143)
+    expect link_after(body, "Peak current")
+      == "/trips/{id}?from_ms=8179.5&to_ms=8191.9375#at-262100"
+    expect link_after(at_peak, "<dt>Trigger") == "/trips/{id}?from_ms=-6.25&to_ms=6.1875#at-131072"
+
+    // A time outranks `around`.
+    expect positions(admin.get("/trips/{id}?around=trigger&to_ms=-8192").body) == [0]
   })
 }
 

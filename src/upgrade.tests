@@ -15,8 +15,8 @@ import ./drives
 import ./examples { example_with_scale }
 import ./peak
 import ./scenes {
-  add_drive, id_of, listed, log_in, people_listed, removable_by, remove_person, restart_with_admin,
-  upload, with_older_server,
+  add_drive, follow, id_of, listed, log_in, people_listed, positions, removable_by, remove_person,
+  restart_with_admin, upload, with_older_server,
 }
 import ./state { database, Trip }
 
@@ -87,6 +87,8 @@ test "a stored file that would now be refused keeps its trip, its values and its
     expect admin.get("/trips/{id}").contains("<td>8192</td><td>12.5</td>")
     expect admin.get("/trips/{id}/samples.csv").body.lines()[3] == "2,0,16384,25,8192,12.5"
     expect admin.get("/trips/{id}/capture.json").body == file
+    expect positions(follow(admin, admin.get("/trips").body, "Around the trigger"))
+      == [0, 1, 2, 3, 4]
 
     again = pump.post("/api/trips", file)
     expect again.status() == 200 and again.text_at("id") == id

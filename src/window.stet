@@ -112,7 +112,11 @@ pub fn Window.showing(self, unwound: Capture, position: Size) -> Window {
   if @has(position) { self } else { around(unwound, position) }
 }
 
-fn around(unwound: Capture, position: Size) -> Window { centered(unwound, position, 200) }
+pub fn around(unwound: Capture, position: Size) -> Window {
+  claim is_centered(result, unwound.length, position, 200)
+
+  centered(unwound, position, 200)
+}
 
 fn centered(unwound: Capture, middle: Size, size: Size) -> Window {
   fitted(unwound, middle - size / 2, size)

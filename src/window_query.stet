@@ -4,14 +4,25 @@ import server/http
 import ./capture { Capture, Milliseconds }
 import ./window { Time, Window }
 
-// As Decimals, these would refuse 0.1000000, which is no finer than 0.1.
-pub data WindowQuery { from_ms: Text?, to_ms: Text? }
+pub data WindowQuery {
+  // As Decimals, these would refuse 0.1000000, which is no finer than 0.1.
+  from_ms: Text?,
+  to_ms: Text?,
+  // The list of trips can't give times, since it would have to read each capture from the disk.
+  around: Landmark? = none,
+}
+
+pub type Landmark = | trigger
 
 pub WindowQuery is http.Query
 
 // Fails with 400 if a time is bad, or the window has no sample.
 pub fn WindowQuery.window_of(self, unwound: Capture) -> Window {
   (from, to) = (read_time("from_ms", @from_ms), read_time("to_ms", @to_ms))
+  if @around is some(:trigger) and from is none and to is none {
+    return window.around(unwound, unwound.pre_trigger)
+  }
+
   window.between(unwound, from, to)
     else fail error.with_sentence(
       error.bad_request("the window has no sample"),
