@@ -7,7 +7,8 @@ import ./amps { FullScale }
 import ./capture { Nanoseconds }
 import ./examples { by_multiplying }
 import ./scenes {
-  add_drive, all_between, between, issue_key, listed, log_in, table_rows, upload, with_server,
+  add_drive, all_between, between, from_to, link_to, issue_key, listed, log_in, table_rows, upload,
+  with_server,
 }
 
 with scenarios
@@ -19,6 +20,9 @@ data Recording {
   write_index: Int,
   full_scale: FullScale,
   period_ns: Nanoseconds,
+  // The window that a reader asks for.
+  from_ns: Int? = none,
+  to_ns: Int? = none,
 }
 
 // These aren't in alphabetical order, so a page that sorted them would be noticed.
@@ -49,35 +53,94 @@ fn in_ms(ns: Int) -> Text { decimal.text(ns, 6).without_trailing_zeros() }
 
 fn Recording.ms(self, at: Int) -> Text { in_ms(@ns(at)) }
 
-// The largest absolute sample, and the first position where a signal reaches it.
-fn peak_of(signals: [List<i16>]) -> (Int, Int) {
-  largest = List.filled_by(signals[0].size, at => {
+fn Recording.every_position(self) -> List<Int> { from_to(0, @length() - 1) }
+
+// The positions whose times are in the window.
+fn Recording.shown(self) -> List<Int> {
+  @every_position().filter(at => (@from_ns else @ns(at)) <= @ns(at) <= (@to_ns else @ns(at)))
+}
+
+fn Recording.is_partial(self) -> Bool { @shown().size < @length() }
+
+fn Recording.query(self) -> Text {
+  if @from_ns is none and @to_ns is none { return "" }
+  "?from_ms={@from_ns.map(ns => in_ms(ns)) else ""}&to_ms={@to_ns.map(ns => in_ms(ns)) else ""}"
+}
+
+// The query string of a link to these positions.
+fn Recording.query_for(self, among: [Int]) -> Text {
+  if among.size == @length() { return "" }
+  "?from_ms={@ms(among[0])}&to_ms={@ms(among[among.size - 1])}"
+}
+
+// `count` positions from `first`, which slide into the capture a step at a time.
+fn Recording.slid_in(self, first: Int, count: Int) -> List<Int> {
+  if count >= @length() { return @every_position() }
+  var start = first
+  while start < 0 { start += 1 }
+  while start + count > @length() { start -= 1 }
+  from_to(start, start + count - 1)
+}
+
+fn Recording.centered(self, middle: Int, count: Int) -> List<Int> {
+  @slid_in(middle - count / 2, count)
+}
+
+// The largest absolute sample among these positions, and the first of them that reaches it.
+fn peak_of(signals: [List<i16>], among: [Int]) -> (Int, Int) {
+  largest = among.map(at => {
     signals.map(signal => Int(signal[at]).abs()).max() else panic("there's a phase")
   })
 
   size = largest.max() else panic("there's a sample")
-  (size, largest.find(size) else panic("it's one of them"))
+  (size, among[largest.find(size) else panic("it's one of them")])
 }
 
-fn Recording.peak_link(self, signals: [List<i16>]) -> Text {
-  (size, at) = peak_of(signals)
-  "<a href='#at-{at}'>{@amps(size)} A at {@ms(at)} ms</a>"
+// `page` is the address of the page that the link is on, without its query.
+fn Recording.row_link(self, page: Str, at: Int) -> Text {
+  trip = page.trim_suffix("/compare")
+  if @shown().has(at) and page == trip { return "#at-{at}" }
+  opened = if @shown().has(at) { @shown() } else { @centered(at, 200) }
+  "{trip}{@query_for(opened)}#at-{at}".replace("&", "&amp;")
+}
+
+fn Recording.peak_link(self, page: Str, signals: [List<i16>], among: [Int]) -> Text {
+  (size, at) = peak_of(signals, among)
+  "<a href='{@row_link(page, at)}'>{@amps(size)} A at {@ms(at)} ms</a>"
+}
+
+// The terms that a page of a partial window starts with, and what it says for each.
+fn Recording.window_facts(self, page: Str) -> List<Text> {
+  (first, last) = (@shown()[0], @shown()[@shown().size - 1])
+  [
+    "Window: Positions {first} to {last}, from {@ms(first)} ms to {@ms(last)} ms",
+    "Peak current: {@peak_link(page, @signals, @every_position())}",
+    "Peak in this window: {@peak_link(page, @signals, @shown())}",
+  ]
+}
+
+fn facts(body: Str) -> List<Text> {
+  all_between(body, "<dt>", "</dd>").map(fact => fact.replace("</dt><dd>", ": "))
 }
 
 fn Recording.rows(self) -> List<Text> {
-  List.filled_by(@length(), at => {
+  @shown().map(at => {
     cells = @signals.map(signal => "{signal[at]},{@amps(signal[at])}")
     "{at},{@ms(at)},{cells.join(",")}"
   })
 }
 
-// The plot is 1000 by 180, at (6, 26), and reaches to plus and minus the whole capture's peak.
-fn Recording.reach(self) -> Int { max(peak_of(@signals).0, 1) }
+// The plot is 1000 by 180, at (6, 26). It spans the window, and plus and minus its peak.
+fn x_of(value: Int, from: Int, to: Int) -> Text {
+  if from == to {
+    "506.0"
+  } else {
+    (6.0 + F64(1000 * (value - from)) / F64(to - from)).to_fixed(1)
+  }
+}
 
-fn Recording.x(self, at: Int) -> Text { (6.0 + F64(1000 * at) / F64(@length() - 1)).to_fixed(1) }
-
-fn Recording.y(self, sample: Int) -> Text {
-  (26.0 + F64(90 * (@reach() - sample)) / F64(@reach())).to_fixed(1)
+fn y_of(sample: Int, reach: Int) -> Text {
+  (26.0 + F64(90 * (reach - sample)) / F64(reach)).to_fixed(1)
 }
 
 // The times of the ticks from one time to another, in nanoseconds.
@@ -95,60 +158,99 @@ fn ticks_of(from: Int, to: Int) -> List<Int> {
 }
 
 fn Recording.check_sketch(self, svg: Str, phases: [Int]) {
+  shown = @shown()
+  (first, last, reach) = (shown[0], shown[shown.size - 1], max(peak_of(@signals, shown).0, 1))
   expect between(svg, "<title>", "<") == "Current in {phases.map(at => names[at]).join(", ")}"
   expect all_between(svg, `points="`, `"`) == phases.map(phase => {
-    List.filled_by(@length(), at => "{@x(at)},{@y(@signals[phase][at])}").join(" ")
+    shown.map(at => "{x_of(at, first, last)},{y_of(@signals[phase][at], reach)}").join(" ")
   })
 
   expect all_between(svg, "<circle ", " r=") == phases.map(phase => {
-    at = peak_of([@signals[phase]]).1
-    "cx=\"{@x(at)}\" cy=\"{@y(@signals[phase][at])}\""
+    at = peak_of([@signals[phase]], shown).1
+    "cx=\"{x_of(at, first, last)}\" cy=\"{y_of(@signals[phase][at], reach)}\""
   })
 
-  (from, to) = (@ns(0), @ns(@length() - 1))
+  (from, to) = (@ns(first), @ns(last))
   times = ticks_of(from, to)
-  tick_xs = times.map(time => (6.0 + F64(1000 * (time - from)) / F64(to - from)).to_fixed(1))
+  tick_xs = times.map(time => x_of(time, from, to))
   var lines: List<Text> = [`x1="6" x2="1006" y1="116.0" y2="116.0"`]
-  lines.push("x1=\"{@x(@pre_trigger)}\" x2=\"{@x(@pre_trigger)}\" y1=\"26\" y2=\"206\"")
+  if shown.has(@pre_trigger) {
+    x = x_of(@pre_trigger, first, last)
+    lines.push("x1=\"{x}\" x2=\"{x}\" y1=\"26\" y2=\"206\"")
+  }
+
   lines.push(`x1="6" x2="1006" y1="232" y2="232"`)
   for x in tick_xs { lines.push("x1=\"{x}\" x2=\"{x}\" y1=\"232\" y2=\"237\"") }
   expect all_between(svg, "<line ", " stroke") == lines
   expect all_between(between(svg, "<g ", "</g>"), `<text x="`, `"`) == tick_xs
 
   labels = all_between(svg, "<text ", "</text>").map(label => between(label, ">", "<"))
-  (top, bottom) = (@amps(@reach()), @amps(-@reach()))
-  expect labels[..4] == ["{top} A", "{bottom} A", "{in_ms(from)} ms", "{in_ms(to)} ms"]
+  expect labels[..4]
+    == ["{@amps(reach)} A", "{@amps(-reach)} A", "{in_ms(from)} ms", "{in_ms(to)} ms"]
   expect labels[4..] == times.map(time => in_ms(time))
 }
 
-fn Recording.check_trip_page(self, body: Str) {
-  expect between(body, "<h1>", "</h1>") == "Trip of pump at {tripped_at}"
-  expect all_between(body, "<dd>", "</dd>")[..4] == [
-    @peak_link(@signals),
-    "{@amps(32_768)} A",
-    "{@length()} per phase, {@period_ns} ns apart",
-    "<a href=\"#at-{@pre_trigger}\">Position {@pre_trigger}</a>",
+fn Recording.check_moves(self, page: Str, body: Str) {
+  shown = @shown()
+  (n, half_up) = (shown.size, (shown.size + 1) / 2)
+  moves: List<(Text, List<Int>)> = [
+    ("Zoom in", @centered(shown[n / 2], half_up)),
+    ("Zoom out", @centered(shown[n / 2], 2 * n)),
+    ("Earlier", @slid_in(shown[0] - half_up, n)),
+    ("Later", @slid_in(shown[0] + half_up, n)),
+    ("Around the trigger", @centered(@pre_trigger, 200)),
+    ("Around the peak", @centered(peak_of(@signals, @every_position()).1, 200)),
+    ("Whole capture", @every_position()),
   ]
+
+  for (label, promised) in moves {
+    expected: Text? = if promised == shown { none } else { "{page}{@query_for(promised)}" }
+    expect link_to(body, label) == expected
+  }
+}
+
+fn Recording.check_trip_page(self, page: Str, body: Str) {
+  expect between(body, "<h1>", "</h1>") == "Trip of pump at {tripped_at}"
+  var expected = @window_facts(page)
+  if not @is_partial() { expected.retain(fact => fact.starts_with("Peak current")) }
+  expected.append([
+    "Full scale: {@amps(32_768)} A",
+    "Samples: {@length()} per phase, {@period_ns} ns apart",
+    "Trigger: <a href=\"{@row_link(page, @pre_trigger)}\">Position {@pre_trigger}</a>",
+  ])
+  expect facts(body).filter(fact => not fact.starts_with("Received")) == expected
 
   sections = all_between(body, "<h2>Phase ", "<h2>")
   expect sections.size == @signals.size
   var headings: List<Text> = ["Position", "From trigger (ms)"]
   for phase, section in sections {
     expect section.starts_with("{names[phase]}</h2>")
-    expect between(section, "<p>Peak ", "</p>") == @peak_link([@signals[phase]])
+    var peaks: List<Text> = [@peak_link(page, [@signals[phase]], @every_position())]
+    if @is_partial() {
+      peaks.push("in this window {@peak_link(page, [@signals[phase]], @shown())}")
+    }
+
+    expect all_between(section, "<p>Peak ", "</p>") == peaks
     @check_sketch(section, [phase])
     headings.append(["{names[phase]} (Q15)", "{names[phase]} (A)"])
   }
 
   expect all_between(body, "<th>", "</th>") == headings
   expect table_rows(body) == @rows()
-  expect all_between(body, "<tr id='at-", ">") == List.filled_by(@length(), at => {
+  expect all_between(body, "<tr id='at-", ">") == @shown().map(at => {
     if at == @pre_trigger { "{at}' class='trigger'" } else { "{at}'" }
   })
+
+  expect link_to(body, "Compare the phases") == "{page}/compare{@query_for(@shown())}"
+  expect link_to(body, "Download the samples (CSV)") == "{page}/samples.csv{@query_for(@shown())}"
+  @check_moves(page, body)
 }
 
-fn Recording.check_comparison(self, body: Str) {
+fn Recording.check_comparison(self, page: Str, body: Str) {
   @check_sketch(between(body, "<svg", "</svg>"), List.filled_by(@signals.size, at => Int(at)))
+  expect facts(body) == if @is_partial() { @window_facts(page) } else { [] }
+  expect all_between(body, "<th>", "</th>").count(heading => heading.contains("in this window"))
+    == if @is_partial() { 4 } else { 0 }
 
   // Each row begins with the color of its phase's line, and no two have the same.
   colors = all_between(body, "<polyline ", "/>").map(line => between(line, `stroke="`, `"`))
@@ -158,11 +260,15 @@ fn Recording.check_comparison(self, body: Str) {
 
   expect rows.map(row => between(row, "</svg> ", "\n")) == List.filled_by(@signals.size, phase => {
     signal = @signals[phase]
-    (size, at) = peak_of([signal])
-    in_order = signal.sorted()
-    levels = [in_order[0], in_order[signal.size - 1], signal[@pre_trigger]]
+    (size, at) = peak_of([signal], @shown())
+    in_order = @shown().map(position => signal[position]).sorted()
+    levels = [in_order[0], in_order[in_order.size - 1], signal[@pre_trigger]]
     "{names[phase]},{@amps(size)},{@ms(at)},{levels.map(level => @amps(level)).join(",")}"
   })
+
+  trip = page.trim_suffix("/compare")
+  expect link_to(body, "Back to the trip") == "{trip}{@query_for(@shown())}"
+  @check_moves(page, body)
 }
 
 fn Recording.check_csv(self, body: Str) {
@@ -171,9 +277,17 @@ fn Recording.check_csv(self, body: Str) {
 }
 
 fn Recording.check_views(self, reader: TestClient, id: Str) {
-  @check_trip_page(reader.get("/trips/{id}").body)
-  @check_comparison(reader.get("/trips/{id}/compare").body)
-  @check_csv(reader.get("/trips/{id}/samples.csv").body)
+  pages = ["", "/compare", "/samples.csv"].map(view => "/trips/{id}{view}")
+  replies = pages.map(page => reader.get("{page}{@query()}"))
+  if @shown().is_empty() {
+    times = "from {@ms(0)} ms to {@ms(@length() - 1)} ms"
+    for reply in replies { expect reply.status() == 400 and reply.contains(times) }
+    return
+  }
+
+  @check_trip_page(pages[0], replies[0].body)
+  @check_comparison(pages[1], replies[1].body)
+  @check_csv(replies[2].body)
 }
 
 fn Recording.check_trip(self, reader: TestClient, id: Str) {
@@ -190,7 +304,7 @@ fn Recording.check(self) {
     link = "<a href=\"/trips/{id}\">{tripped_at}</a>"
     zoom = "<a href=\"/trips/{id}?around=trigger\">Around the trigger</a>"
     expect table_rows(admin.get("/trips").body)
-      == ["{link},pump,{@length()},{@amps(peak_of(@signals).0)},{zoom}"]
+      == ["{link},pump,{@length()},{@amps(peak_of(@signals, @every_position()).0)},{zoom}"]
     @check_trip(admin, id)
   })
 }
@@ -245,6 +359,56 @@ test "the pages agree with the model, for any short capture" (
   }
 
   recording.check()
+}
+
+// A window's end is at the time of a position, which may be outside, or a nanosecond to either
+// side.
+data End { position: u16, nudge: Nudge }
+type Nudge = Int where -1 <= it <= 1
+
+fn Recording.ns_of(self, end: End) -> Int { @ns(end.position % (@length() + 4) - 2) + end.nudge }
+
+// The moments repeat, so that peaks tie. Some of these captures have over 200 samples.
+test "the pages agree with the model, for any window" (
+  moments: Moments,
+  is_long: Bool,
+  phase_count: PhaseCount,
+  trigger: u16,
+  spike: u16,
+  period_ns: Nanoseconds,
+  ends: (End?, End?),
+) {
+  set_time_limit(2m)
+  length = if is_long { 195 + moments.size * 9 } else { moments.size }
+  var signals = List.filled_by(phase_count, phase => {
+    List.filled_by(length, at => moments[at % moments.size][phase] / 2)
+  })
+
+  signals[0][spike % length] = 16_384
+
+  pre_trigger = 1 + trigger % (length - 2)
+  whole = Recording { signals, pre_trigger, write_index: 1, full_scale: 47.3, period_ns }
+  Recording {
+    ..whole,
+    from_ns: ends.0.map(end => whole.ns_of(end)),
+    to_ns: ends.1.map(end => whole.ns_of(end)),
+  }.check()
+}
+
+test "the pages agree with the model, for every window of a short capture" {
+  signals: List<List<i16>> = [[0, 5, 0, 9, 9, -3, 0], [1, -9, 2, 3, -9, 3, 0]]
+  whole = Recording { signals, pre_trigger: 2, write_index: 4, full_scale: 50, period_ns: 125 }
+  with_server(() => {
+    admin = log_in("admin")
+    id = upload(add_drive(admin, "pump"), whole.file())
+    for first in -1..=7 {
+      for last in -1..=7 {
+        Recording { ..whole, from_ns: whole.ns(first), to_ns: whole.ns(last) }.check_views(
+          admin, id,
+        )
+      }
+    }
+  })
 }
 
 // What a phase says of its full scale. `nearly` is as close to the capture's as another can be.
