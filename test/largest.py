@@ -6,6 +6,7 @@ The expected values are worked out here from SPEC.md's words, with Python's own 
 import concurrent.futures
 import decimal
 import functools
+import html
 import json
 import os
 import random
@@ -109,7 +110,29 @@ rows = [
     for i, at_once in enumerate(samples)
 ]
 magnitudes = [max(map(abs, at_once)) for at_once in samples]
-peak = f"{amps(max(magnitudes))} A at {offset(magnitudes.index(max(magnitudes)))} ms"
+
+
+def peak(first, last):
+    largest = max(magnitudes[first:last + 1])
+    return f"{amps(largest)} A at {offset(magnitudes.index(largest, first))} ms"
+
+
+def check_trip_page(page, first, last):
+    assert re.search("Peak current</dt><dd><a [^>]*>([^<]*)", page)[1] == peak(0, LENGTH - 1)
+    shown = re.findall("<tr id[^>]*><td>(.*)</td></tr>", page)
+    assert [row.replace("</td><td>", ",") for row in shown] == rows[first:last + 1]
+
+
+def follow(page, label):
+    return browse(html.unescape(re.search(f'href="([^"]*)">{re.escape(label)}<', page)[1]))
+
+
+def check_window(page, first, last):
+    check_trip_page(page, first, last)
+    assert follow(page, "Download the samples (CSV)").splitlines()[1:] == rows[first:last + 1]
+    for view in [page, follow(page, "Compare the phases")]:
+        assert re.search("Peak in this window</dt><dd><a [^>]*>([^<]*)", view)[1] == peak(first, last)
+
 
 server = start()
 try:
@@ -135,9 +158,13 @@ try:
 
     assert "<p>1 trip</p>" in browse("/trips")
     page = browse(trip)
-    assert re.search("Peak current</dt><dd><a [^>]*>([^<]*)", page)[1] == peak
-    shown = re.findall("<tr id[^>]*><td>(.*)</td></tr>", page)
-    assert [row.replace("</td><td>", ",") for row in shown] == rows
+    check_trip_page(page, 0, LENGTH - 1)
+
+    # The largest window that isn't the whole capture, and the small one that the list opens.
+    check_window(browse(f"{trip}?from_ms={offset(1)}"), 1, LENGTH - 1)
+    zoomed = follow(browse("/trips"), "Around the trigger")
+    check_window(zoomed, PRE_TRIGGER - 100, PRE_TRIGGER + 99)
+    assert len(zoomed) < 200_000
 
     # This follows the page's links, so it covers any view or download that's added later.
     linked = re.findall(f'href="({trip}/[^"]*)"', page)
