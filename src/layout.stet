@@ -60,7 +60,8 @@ pub fn error_page(request: Request, failure: error.Error) -> Response {
 }
 
 fn explanation(failure: error.Error) -> Text {
-  if failure.sentence() is some((template, values)) {
+  // This message has exact times, which an error can only carry as a sentence's values.
+  if failure.code == "empty_window" and failure.sentence() is some((template, values)) {
     var sentence = copy template
     for (name, value) in values { sentence = sentence.replace("\{{name}}", value) }
     return sentence

@@ -16,7 +16,8 @@ test "an engineer can browse until they're removed" {
     taken = admin.post("/people", "name=ann&password=another+password", :form)
     expect taken.status() == 409 and taken.contains("Someone already has that name.")
     expect admin.post("/people", "name=&password=another+password", :form).contains("A name has to")
-    expect admin.post("/people", "name=bo&password=short", :form).contains("too short")
+    expect admin.post("/people", "name=bo&password=short", :form)
+      .contains("the password is too short")
 
     id = between(admin.get("/people").body, `action="/people/`, "/")
     expect admin.post("/people/{id}/remove", "", :form).status() == 303

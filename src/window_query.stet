@@ -25,7 +25,7 @@ pub fn WindowQuery.window_of(self, unwound: Capture) -> Window {
 
   window.between(unwound, from, to)
     else fail error.with_sentence(
-      error.bad_request("the window has no sample"),
+      error.bad_request("the window has no sample", code: "empty_window"),
       `That window has no sample. The capture runs from {first} ms to {last} ms.`,
       [("first", unwound.offset_text(0)), ("last", unwound.offset_text(unwound.length - 1))],
     )
