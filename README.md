@@ -2,7 +2,8 @@
 
 An HTTP service that stores the circular Q15 current captures that motor drives upload when they
 trip. Engineers browse the trips by drive and date, see each phase as a time-ordered table and a
-sketch with its peak, compare the phases, and download the samples. Amps are exact decimals.
+sketch with its peak, zoom in on a window of time, compare the phases, and download the samples. Amps
+are exact decimals.
 
 ## Running it
 
@@ -67,6 +68,21 @@ and a full disk is 507 too.
 | `/trips/ID/samples.csv` | The unwound samples, in Q15 and in amps |
 | `/trips/ID/capture.json` | The file as it was uploaded |
 
+### Zooming in
+
+A trip's page, its comparison and its CSV take a window, as in `/trips/ID?from_ms=-0.2&to_ms=1.5`.
+Both pages have a form for it, and links that zoom and move it. The raw file is always whole.
+
+- The times are decimal milliseconds from the trigger, and both are included. A missing or empty one
+  means that end of the capture, and they may reach past it.
+- A time gets 400 if it isn't a number, is finer than a nanosecond, or is beyond ±1,000,000,000 ms.
+  Extra zeros and an exponent are fine, as in `0.1000000` or `1e3`.
+- A window with no sample gets 400, with the capture's first and last times.
+- `around=trigger` gives the 200 samples around the trigger, unless a time is given too. The list of
+  trips links to that.
+- Rows keep their positions and times. A partial CSV has its first and last positions in its name, as
+  in `pump-ID-1-3.csv`.
+
 ## Limits
 
 - One account may open any number of pages. An open page or CSV of the largest capture takes about
@@ -86,8 +102,10 @@ calls that return.
 | Unwinding puts buffer sample (write index + i) modulo the length at position i, in every phase. The drive's trigger sample lands at the pre-trigger count, with samples on both sides of it. A file is unwound if it fits the drive, and otherwise refused (src/capture.stet). | It starts from a parsed file. |
 | A capture is only unwound at the full scale that its file gave for each of its phases (src/capture.stet). | It starts from a parsed file, and doesn't cover trips that were stored before this limit. That a refusal names the first phase that differs is only tested. |
 | The text for a sample's amps is exactly sample × full scale ÷ 32768, and that for its time is exactly its distance from the trigger times the sample period. Neither has a zero or a point that could be left out (src/amps.stet, src/capture.stet, src/decimals.stet). | It doesn't say which number a page asks for. Dates aren't covered. |
-| A phase's or a capture's peak is its largest absolute sample, at the first position that reaches it (src/peak.stet). | It doesn't say which peak a page shows. |
-| Every point of a sketch is within its axes. A thinned sketch is in time order, keeps the first and last sample, and within a column's width of each sample it keeps one as high and one as low (src/sketch.stet). | It's about positions and samples, and not about the SVG's coordinates. It holds for any number of columns, so it's only tested that the plot has 1,000, and draws the positions that were kept. |
+| A window has exactly the capture's positions between its two times, and there's no window only if there are none (src/window.stet). | It starts from times that have been read. That a page or a CSV has those rows is only tested. |
+| Zoom in, Zoom out, Earlier, Later, Around the trigger, Around the peak and Whole capture each work out the promised samples, as nearly as the capture's ends allow. Zooming in adds no sample, zooming out loses none, and a step skips none. The window for a link to a row has that row. The times of a window's ends give that window again (src/window.stet). | It's about positions and times. Writing them in a link with the right label, and reading them back, are only tested. |
+| The peak of a phase or of all phases, in a window or a whole capture, is the largest absolute sample there, at the first position that reaches it (src/peak.stet). | It doesn't say which peak a page shows, so it's only tested that a window's is never passed off as the trip's. |
+| Every point of a sketch is within its axes. A thinned sketch is in time order, keeps the first and last sample, and within a column's width of each sample it keeps one as high and one as low. Nothing is thinned unless there are more samples than columns. A time axis has at most 10 ticks, and none is outside it (src/sketch.stet, src/ticks.stet). | It's about positions and samples, and not about the SVG's coordinates. It holds for any number of columns, so it's only tested that the plot has 1,000, and draws the positions that were kept. Which ticks it has is only tested. |
 | An upload stores the drive's file unwound at that drive's pre-trigger count, or finds the trip that the drive already has with the same hash. A repeat or a refusal changes no drive, trip or capture, and a sound file with the drive's key isn't refused (`add_trip` in src/uploads.stet). | It covers the change to the store. The limits on size and quota, and keeping or deleting the raw file, are outside it. |
 | Looking up a trip by its id gives that trip and its own capture, and a stored trip isn't reported missing (src/state.stet). | It doesn't say which id a page asks for. The raw file is looked up separately. |
 | Whatever the route, a trip is stored together with its capture, and neither is edited or removed. The trip has that capture's length, full scale and peak, and the server's time of receipt, and its trigger is at its drive's pre-trigger count. Only an admin changes a drive, and nobody removes one (src/state.stet). | These are about each change, so rows that are already saved aren't looked at again. |
@@ -107,8 +125,12 @@ the same drive and hash. A value that's read from a request is checked against i
 
 - Reading the JSON, and that the list, the trip's page, the comparison, the sketches and the CSV put
   the right values in the right places. src/model.tests compares them with a plain model, on
-  generated captures of up to 12 samples. test/largest.py checks the largest capture's table, peak
-  and downloads against Python's decimals, on the built server.
+  generated captures of up to 303 samples and windows of them, along with their links and ticks.
+  test/largest.py checks the largest capture's table, peaks and downloads against Python's decimals,
+  on the built server, both whole and in two windows.
+- Reading a window's times, and that a bad or empty window gets 400.
+- That ticks' labels don't overlap or get clipped, if no character is wider than 0.65 of the font's
+  size.
 - That slow readers of the largest capture hold up nobody, on a server with 128 MB of memory.
 - That a bad file gets 400, whether it's generated, damaged, deeply nested or as large as is allowed.
 - The list's order and filters, and how dates are shown.

@@ -70,7 +70,7 @@ pub fn Capture.offset_text(self, position: Size) -> Text {
   time_text(@offset(position).units)
 }
 
-// Any time in milliseconds, with all of its digits.
+// Prints any time in that way, such as a tick's, which may fall between samples.
 pub fn time_text(nanoseconds: Int) -> Text {
   require nanoseconds > Int.min_value()
   claim decimals.spells(result, nanoseconds, 1_000_000)
