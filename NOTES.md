@@ -1,11 +1,20 @@
 # Notes
 
+## Open question
+
+- How should a mean be shown if its decimal never ends, as that of 0, 12.5 and 0 A doesn't? The ticket
+  for means doesn't say, and rule 3 forbids rounding, so it's the exact fraction `12.5 / 3`. That's
+  what most windows get, unless their number of samples is a product of twos and fives, like 200 or
+  320. Would a rounded figure that's marked as one, such as `≈ 4.167`, be welcome beside it? It would
+  be quicker to read, but needs an exception to rule 3, and perhaps to rule 14.
+
 ## Rules that must always hold
 
 1. I see the samples in the order that the drive took them: position i is the buffer's sample at
    (write index + i) modulo its length, with none lost or repeated.
 2. The trigger is exactly at the drive's pre-trigger count, with samples before and after it.
-3. Every amp value that I read is exactly sample × full scale ÷ 32768, and is never rounded.
+3. Every amp value that I read is exactly sample × full scale ÷ 32768, and is never rounded. A
+   mean is exactly the mean of such values.
 4. No sample is larger in size than the peak that I'm shown for its capture, phase or window, and
    none there reaches it before its time.
 5. A rejected upload stores nothing. An accepted one is never lost, changed or listed twice.
@@ -17,6 +26,8 @@
     and amps that it has in the whole capture.
 11. A window's peak is never passed off as the trip's.
 12. Every link leads to exactly the samples that it promises.
+13. A phase's mean counts each of its samples in the window once, and no other sample.
+14. A mean is never below the lowest current in its row, or above the highest.
 
 ## Other rules
 
@@ -52,8 +63,13 @@
 - A window with every sample is the whole capture, however it was asked for. Any other is partial.
 - Both pages of a partial window say which positions and times it covers, and give the trip's "Peak
   current" and the "Peak in this window". On the trip's page, each phase has both peaks too.
-- The comparison's peak, lowest and highest are the window's, and a partial window's headings say
-  so. "At the trigger" is given even if the trigger is outside the window.
+- The comparison's peak, lowest, highest and mean are the window's, and a partial window's headings
+  say so. "At the trigger" is given even if the trigger is outside the window.
+- The comparison's last column is each phase's mean: the sum of its currents, with their signs,
+  divided by the number of samples. Every sample counts, even where the sketch is thinned. A negative
+  mean has a minus sign, and a mean of zero is `0`.
+- A mean is a decimal with all of its digits if they end. Otherwise it's that sum and that number of
+  samples, as in `-12.5 / 3`.
 - The form for a window starts with the times of the first and last samples that are shown.
 - A window of n samples has its middle at its first position plus half of n, rounded down. Both pages
   have these links, which stay on that kind of page, and leave out any that would change nothing:
