@@ -1,28 +1,29 @@
 // Prints a fraction as an exact decimal.
 
-// Enough for a sample's amps: 15 to divide by 32768, and the full scale's own 9.
-const max_places = 24
+// Enough for a mean's amps: 15 to divide by 32768, the full scale's own 9, and 18 to divide by as
+// many as 2^18 samples.
+const max_places = 42
 
 // Returns dividend ÷ divisor with all of its digits. That can take more places than a Decimal has,
 // so this does the long division itself. It's inline so that it divides by a constant.
-pub inline fn quotient(dividend: Int, divisor: Int) -> Text {
-  proved require dividend > Int.min_value() and 0 < divisor <= Int.max_value() / 10
-  proved require pow10(max_places) % divisor == 0
+pub inline fn quotient(dividend: i128, divisor: Int) -> Text {
+  proved require divisor > 0 and dividend.abs() / divisor <= Int.max_value()
+  proved require dividend * pow10(max_places) % divisor == 0
   claim spells(result, dividend, divisor)
   claim terminates
   claim never panics
 
-  whole = dividend.abs() / divisor
+  whole = Int(dividend.abs() / divisor)
   var printed: Text = if dividend < 0 { "-" } else { "" }
   proof reads_as_whole_number(printed, decimal(whole))
   printed.add_int(whole)
 
-  var remainder = dividend.abs() % divisor
+  var remainder = Int(dividend.abs() % divisor)
   if remainder == 0 { return printed }
 
   // The digits that are still to come, padded with zeros to `places_left` and read as one number.
   spec var places_left = max_places
-  spec var to_come = remainder * (pow10(max_places) / divisor)
+  spec var to_come = remainder * pow10(max_places) / divisor
   printed.push('.')
   while remainder > 0 {
     invariant 0 <= remainder < divisor and printed.bytes.has('.')
@@ -33,14 +34,26 @@ pub inline fn quotient(dividend: Int, divisor: Int) -> Text {
 
     // With no places left, the remainder would be a multiple of the divisor, and so 0.
     prove places_left > 0
-    digit = remainder * 10 / divisor
+    (digit, rest) = next_digit(remainder, divisor)
     printed.push(u8('0' + digit))
-    remainder = remainder * 10 % divisor
+    remainder = rest
     spec places_left -= 1
     spec to_come -= digit * pow10(places_left)
   }
 
   printed
+}
+
+// One step of long division, which gives a digit and the next remainder. Only a mean's divisor can
+// need the wide arithmetic, which would slow down a table of samples.
+inline fn next_digit(remainder: Int, divisor: Int) -> (Int, Int) {
+  proved require 0 <= remainder < divisor
+  claim 0 <= result.0 <= 9 and 0 <= result.1 < divisor
+  claim result.0 * divisor + result.1 == remainder * 10
+
+  if divisor <= Int.max_value() / 10 { return (remainder * 10 / divisor, remainder * 10 % divisor) }
+  tenfold = i128(remainder) * 10
+  (Int(tenfold / divisor), Int(tenfold % divisor))
 }
 
 // Whether a text is exactly dividend ÷ divisor, written in the one plain way.
