@@ -10,7 +10,7 @@ pub type Amps = Decimal(9)
 pub type Level = Int where -32_768 <= it <= 32_768
 
 // 32768, times the number of a FullScale's units in an amp.
-const divisor = 32_768_000_000_000
+pub const divisor = 32_768_000_000_000
 
 // Returns level × full_scale ÷ 32768 with all of its digits, which can take 24 decimal places.
 pub fn text(level: Level, full_scale: FullScale) -> Text {
