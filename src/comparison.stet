@@ -5,6 +5,7 @@ import server/verbs { Verbs }
 import ./amps
 import ./capture { Capture }
 import ./layout
+import ./mean
 import ./peak
 import ./sketch
 import ./state { database }
@@ -31,7 +32,8 @@ fn compare(_: SignedIn<Text>, request: Request, id: Str, query: WindowQuery) -> 
       {sketch.draw(unwound, shown, every_phase)}
       <table>
       <thead><tr><th>Phase</th><th>Peak{within} (A)</th><th>Time of peak{within} (ms)</th>
-      <th>Lowest{within} (A)</th><th>Highest{within} (A)</th><th>At the trigger (A)</th></tr></thead>
+      <th>Lowest{within} (A)</th><th>Highest{within} (A)</th><th>At the trigger (A)</th>
+      <th>Mean{within} (A)</th></tr></thead>
       <tbody>{every_phase.map(at => row(unwound, shown, at))}</tbody>
       </table>
       """,
@@ -49,6 +51,7 @@ fn row(unwound: Capture, shown: Window, at: Int) -> Html {
     <td>{unwound.offset_text(found.position)}</td>
     <td>{amps.text(lowest, unwound.full_scale)}</td>
     <td>{amps.text(highest, unwound.full_scale)}</td>
-    <td>{amps.text(phase.samples[unwound.pre_trigger], unwound.full_scale)}</td></tr>
+    <td>{amps.text(phase.samples[unwound.pre_trigger], unwound.full_scale)}</td>
+    <td>{mean.of_phase(phase.samples, shown).amps_text(unwound.full_scale)}</td></tr>
     """
 }

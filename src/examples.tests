@@ -1,5 +1,5 @@
 // Builds the captures that other tests use, and works out amps in a way of its own.
-import ./amps { FullScale, Level }
+import ./amps { FullScale }
 import ./capture { Capture, CaptureFile, SentPhase }
 
 // The phases are called L0, L1 and so on.
@@ -46,7 +46,7 @@ pub const zoom_file = `{"tripped_at":"2027-01-07T08:00:00Z","sample_period_ns":6
 
 // Dividing by 2^15 is multiplying by 5^15 and moving the point 15 places. The full scale has 9
 // more.
-pub fn by_multiplying(level: Level, full_scale: FullScale) -> Text {
+pub fn by_multiplying(level: Int, full_scale: FullScale) -> Text {
   product = i128(level.abs()) * full_scale.units * 30_517_578_125
   padded = "{product}".pad_start(25, '0')
   sign = if level < 0 { "-" } else { "" }

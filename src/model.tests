@@ -246,11 +246,30 @@ fn Recording.check_trip_page(self, page: Str, body: Str) {
   @check_moves(page, body)
 }
 
+// Divides the sum of the window's currents as on paper, with far more places than could be needed.
+fn Recording.mean(self, signal: [i16]) -> Text {
+  (sum, count) = (@amps(@shown().sum(at => signal[at])), @shown().size)
+  var written = "", carry = 0
+  for c in "{sum}{if sum.has('.') { "" } else { "." }}{"0".repeat(60)}".bytes {
+    if c.to_digit(10) is some(digit) {
+      written.add_int((carry * 10 + digit) / count)
+      carry = (carry * 10 + digit) % count
+    } else {
+      written.push(c)
+    }
+  }
+
+  if carry != 0 { return "{sum} / {count}" }
+  (whole, places) = written.trim_prefix("-").cut('.')
+  sign = if sum.starts_with("-") { "-" } else { "" }
+  "{sign}{whole.to_int() else panic("it's digits")}.{places else ""}".without_trailing_zeros()
+}
+
 fn Recording.check_comparison(self, page: Str, body: Str) {
   @check_sketch(between(body, "<svg", "</svg>"), List.filled_by(@signals.size, at => Int(at)))
   expect facts(body) == if @is_partial() { @window_facts(page) } else { [] }
   expect all_between(body, "<th>", "</th>").count(heading => heading.contains("in this window"))
-    == if @is_partial() { 4 } else { 0 }
+    == if @is_partial() { 5 } else { 0 }
 
   // Each row begins with the color of its phase's line, and no two have the same.
   colors = all_between(body, "<polyline ", "/>").map(line => between(line, `stroke="`, `"`))
@@ -263,7 +282,8 @@ fn Recording.check_comparison(self, page: Str, body: Str) {
     (size, at) = peak_of([signal], @shown())
     in_order = @shown().map(position => signal[position]).sorted()
     levels = [in_order[0], in_order[in_order.size - 1], signal[@pre_trigger]]
-    "{names[phase]},{@amps(size)},{@ms(at)},{levels.map(level => @amps(level)).join(",")}"
+    figures = levels.map(level => @amps(level)).join(",")
+    "{names[phase]},{@amps(size)},{@ms(at)},{figures},{@mean(signal)}"
   })
 
   trip = page.trim_suffix("/compare")

@@ -87,6 +87,7 @@ test "a stored file that would now be refused keeps its trip, its values and its
     expect admin.get("/trips/{id}").contains("<td>8192</td><td>12.5</td>")
     expect admin.get("/trips/{id}/samples.csv").body.lines()[3] == "2,0,16384,25,8192,12.5"
     expect admin.get("/trips/{id}/capture.json").body == file
+    expect admin.get("/trips/{id}/compare").contains("<td>0.00030517578125</td></tr>")
     expect positions(follow(admin, admin.get("/trips").body, "Around the trigger"))
       == [0, 1, 2, 3, 4]
 
