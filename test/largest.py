@@ -90,19 +90,24 @@ def offset(position):
     return plain(decimal.Decimal((position - PRE_TRIGGER) * PERIOD_NS) / 1_000_000)
 
 
+def file_of(buffers):
+    return json.dumps({
+        "tripped_at": "2027-01-07T08:00:00Z",
+        "sample_period_ns": PERIOD_NS,
+        "full_scale_amps": "FULL_SCALE",
+        "write_index": WRITE_INDEX,
+        "trigger_index": (WRITE_INDEX + PRE_TRIGGER) % LENGTH,
+        "phases": [
+            {"name": name, "full_scale_amps": "FULL_SCALE", "samples": buffer}
+            for name, buffer in zip(PHASES, buffers)
+        ],
+    }).replace('"FULL_SCALE"', FULL_SCALE)
+
+
 generator = random.Random(1)
 buffers = [generator.choices(range(-32768, 32768), k=LENGTH) for _ in PHASES]
-file = json.dumps({
-    "tripped_at": "2027-01-07T08:00:00Z",
-    "sample_period_ns": PERIOD_NS,
-    "full_scale_amps": "FULL_SCALE",
-    "write_index": WRITE_INDEX,
-    "trigger_index": (WRITE_INDEX + PRE_TRIGGER) % LENGTH,
-    "phases": [
-        {"name": name, "full_scale_amps": "FULL_SCALE", "samples": buffer}
-        for name, buffer in zip(PHASES, buffers)
-    ],
-}).replace('"FULL_SCALE"', FULL_SCALE).ljust(MAX_FILE_BYTES)
+file = file_of(buffers).ljust(MAX_FILE_BYTES)
+extreme_file = file_of([[-32768] * LENGTH, [32767] * LENGTH, [32767, -32767] * (LENGTH // 2)])
 
 samples = [[buffer[(WRITE_INDEX + i) % LENGTH] for buffer in buffers] for i in range(LENGTH)]
 rows = [
@@ -123,6 +128,23 @@ def check_trip_page(page, first, last):
     assert [row.replace("</td><td>", ",") for row in shown] == rows[first:last + 1]
 
 
+def mean(phase, first, last):
+    total = sum(at_once[phase] for at_once in samples[first:last + 1])
+    count = last - first + 1
+    try:
+        return plain(total * decimal.Decimal(FULL_SCALE) / 32768 / count)
+    except decimal.Inexact:
+        return f"{amps(total)} / {count}"
+
+
+def means_in(comparison):
+    return re.findall("<td>([^<]*)</td></tr>", comparison)
+
+
+def check_means(comparison, first, last):
+    assert means_in(comparison) == [mean(phase, first, last) for phase in range(len(PHASES))]
+
+
 def follow(page, label):
     return browse(html.unescape(re.search(f'href="([^"]*)">{re.escape(label)}<', page)[1]))
 
@@ -130,7 +152,9 @@ def follow(page, label):
 def check_window(page, first, last):
     check_trip_page(page, first, last)
     assert follow(page, "Download the samples (CSV)").splitlines()[1:] == rows[first:last + 1]
-    for view in [page, follow(page, "Compare the phases")]:
+    comparison = follow(page, "Compare the phases")
+    check_means(comparison, first, last)
+    for view in [page, comparison]:
         assert re.search("Peak in this window</dt><dd><a [^>]*>([^<]*)", view)[1] == peak(first, last)
 
 
@@ -174,7 +198,13 @@ try:
 
     assert browse(f"{trip}/capture.json") == file
     assert browse(f"{trip}/samples.csv").splitlines()[1:] == rows
-    assert browse(f"{trip}/compare").count("<polyline") == len(PHASES)
+    comparison = browse(f"{trip}/compare")
+    assert comparison.count("<polyline") == len(PHASES)
+    check_means(comparison, 0, LENGTH - 1)
+
+    # These have the largest sums that there can be, and one that cancels out.
+    assert means_in(browse(f"/trips/{upload(key, extreme_file)}/compare")) == [
+        "-99999.999999999", "99996.948242186500030517578125", "0"]
 
     server.terminate()
     assert server.wait(20) == 0
