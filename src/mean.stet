@@ -29,7 +29,7 @@ pub fn of_phase(samples: [i16], shown: Window) -> Mean {
 pub fn Mean.amps_text(self, full_scale: FullScale) -> Text {
   spec sum = @total * full_scale.units
   spec per_amp = 32_768 * 1_000_000_000
-  claim if sum * pow10(42) % (per_amp * @count) == 0 {
+  claim if sum * pow10(18) % @count == 0 {
     decimals.spells(result, sum, per_amp * @count)
   } else {
     spells_over(result, sum, per_amp, @count)
