@@ -3,7 +3,8 @@
 An HTTP service that stores the circular Q15 current captures that motor drives upload when they
 trip. Engineers browse the trips by drive and date, see each phase as a time-ordered table and a
 sketch with its peak, zoom in on a window of time, compare the phases, and download the samples. Amps
-are exact decimals.
+are exact decimals, and are never rounded. So a mean whose decimal would never end is shown as the sum
+of the currents over the number of samples, as in `12.5 / 3`.
 
 ## Running it
 
@@ -64,7 +65,7 @@ and a full disk is 507 too.
 |-|-|
 | `/trips?drive=pump&from=2027-01-01&to=2027-01-31` | Trips, newest first. Each filter is optional, and both dates are included |
 | `/trips/ID` | The peak and its time, a sketch of each phase, and every sample in time order |
-| `/trips/ID/compare` | The phases on one sketch, with their peaks and ranges side by side |
+| `/trips/ID/compare` | The phases on one sketch, with their peaks, ranges and means side by side |
 | `/trips/ID/samples.csv` | The unwound samples, in Q15 and in amps |
 | `/trips/ID/capture.json` | The file as it was uploaded |
 
@@ -105,6 +106,7 @@ calls that return.
 | A window has exactly the capture's positions between its two times, and there's no window only if there are none (src/window.stet). | It starts from times that have been read. That a page or a CSV has those rows is only tested. |
 | Zoom in, Zoom out, Earlier, Later, Around the trigger, Around the peak and Whole capture each work out the promised samples, as nearly as the capture's ends allow. Zooming in adds no sample, zooming out loses none, and a step skips none. The window for a link to a row has that row. The times of a window's ends give that window again (src/window.stet). | It's about positions and times. Writing them in a link with the right label, and reading them back, are only tested. |
 | The peak of a phase or of all phases, in a window or a whole capture, is the largest absolute sample there, at the first position that reaches it (src/peak.stet). | It doesn't say which peak a page shows, so it's only tested that a window's is never passed off as the trip's. |
+| A phase's mean counts each of its samples in the window once, and no other. It's never below the lowest of them or above the highest. Its text is exactly that mean in amps, as a decimal or as the sum over the number of samples (src/mean.stet). | It doesn't say which phase or window a row asks for. That a fraction is only used where the decimal would never end is only tested. |
 | Every point of a sketch is within its axes. A thinned sketch is in time order, keeps the first and last sample, and within a column's width of each sample it keeps one as high and one as low. Nothing is thinned unless there are more samples than columns. A time axis has at most 10 ticks, and none is outside it (src/sketch.stet, src/ticks.stet). | It's about positions and samples, and not about the SVG's coordinates. It holds for any number of columns, so it's only tested that the plot has 1,000, and draws the positions that were kept. Which ticks it has is only tested. |
 | An upload stores the drive's file unwound at that drive's pre-trigger count, or finds the trip that the drive already has with the same hash. A repeat or a refusal changes no drive, trip or capture, and a sound file with the drive's key isn't refused (`add_trip` in src/uploads.stet). | It covers the change to the store. The limits on size and quota, and keeping or deleting the raw file, are outside it. |
 | Looking up a trip by its id gives that trip and its own capture, and a stored trip isn't reported missing (src/state.stet). | It doesn't say which id a page asks for. The raw file is looked up separately. |
@@ -126,8 +128,8 @@ the same drive and hash. A value that's read from a request is checked against i
 - Reading the JSON, and that the list, the trip's page, the comparison, the sketches and the CSV put
   the right values in the right places. src/model.tests compares them with a plain model, on
   generated captures of up to 303 samples and windows of them, along with their links and ticks.
-  test/largest.py checks the largest capture's table, peaks and downloads against Python's decimals,
-  on the built server, both whole and in two windows.
+  test/largest.py checks the largest capture's table, peaks, means and downloads against Python's
+  decimals, on the built server, both whole and in two windows.
 - Reading a window's times, and that a bad or empty window gets 400.
 - That ticks' labels don't overlap or get clipped, if no character is wider than 0.65 of the font's
   size.
