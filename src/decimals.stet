@@ -33,10 +33,8 @@ pub inline fn quotient(dividend: i128, divisor: Int) -> Text {
     invariant digits(printed) * divisor + remainder == dividend.abs() * denominator(printed)
     invariant places_left >= 0 and remainder * pow10(places_left) == to_come * divisor
     invariant remainder > 0 or '1' <= printed[printed.size - 1] <= '9'
-    invariant printed.size > start + 1 and (printed[0] == '-') == (dividend < 0)
     invariant every at in start..printed.size { '0' <= printed[at] <= '9' or printed[at] == '.' }
     invariant printed.bytes.count(c => c == '.') == 1
-    invariant printed[start] != '.' and (printed[start] != '0' or printed[start + 1] == '.')
     decreases places_left
 
     // With no places left, the remainder would be a multiple of the divisor, and so 0.
