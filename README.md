@@ -95,28 +95,32 @@ Both pages have a form for it, and links that zoom and move it. The raw file is 
 
 ### Proved
 
-Printing amps or a time is proved to finish without a panic. Other claims about a function cover the
-calls that return.
+The proofs cover the calculations, the changes to the stored data, and which routes need signing in.
+They all stop at the same places:
 
-| What's proved | Where the proof stops |
+- Reading a file or an address is only tested.
+- So is putting the answers on a page, in a link or in the CSV. For example, peaks are proved right,
+  but it's only tested that a window's peak is never shown as the trip's.
+- They say that an answer is right, and not that one always comes. Printing amps, a time or a mean is
+  also proved to finish without a crash.
+- They assume that the server library does what it says, as when it finds a row or a caller's role.
+
+| What's proved | What isn't |
 |-|-|
-| Unwinding puts buffer sample (write index + i) modulo the length at position i, in every phase. The drive's trigger sample lands at the pre-trigger count, with samples on both sides of it. A file is unwound if it fits the drive, and otherwise refused (src/capture.stet). | It starts from a parsed file. |
-| A capture is only unwound at the full scale that its file gave for each of its phases (src/capture.stet). | It starts from a parsed file, and doesn't cover trips that were stored before this limit. That a refusal names the first phase that differs is only tested. |
-| The text for a sample's amps is exactly sample × full scale ÷ 32768, and that for its time is exactly its distance from the trigger times the sample period. Neither has a zero or a point that could be left out (src/amps.stet, src/capture.stet, src/decimals.stet). | It doesn't say which number a page asks for. Dates aren't covered. |
-| A window has exactly the capture's positions between its two times, and there's no window only if there are none (src/window.stet). | It starts from times that have been read. That a page or a CSV has those rows is only tested. |
-| Zoom in, Zoom out, Earlier, Later, Around the trigger, Around the peak and Whole capture each work out the promised samples, as nearly as the capture's ends allow. Zooming in adds no sample, zooming out loses none, and a step skips none. The window for a link to a row has that row. The times of a window's ends give that window again (src/window.stet). | It's about positions and times. Writing them in a link with the right label, and reading them back, are only tested. |
-| The peak of a phase or of all phases, in a window or a whole capture, is the largest absolute sample there, at the first position that reaches it (src/peak.stet). | It doesn't say which peak a page shows, so it's only tested that a window's is never passed off as the trip's. |
-| A phase's mean counts each of its samples in the window once, and no other. It's never below the lowest of them or above the highest. Its text is exactly that mean in amps, as a decimal or as the sum over the number of samples (src/mean.stet). | It doesn't say which phase or window a row asks for. That a fraction is only used where the decimal would never end is only tested. |
-| Every point of a sketch is within its axes. A thinned sketch is in time order, keeps the first and last sample, and within a column's width of each sample it keeps one as high and one as low. Nothing is thinned unless there are more samples than columns. A time axis has at most 10 ticks, and none is outside it (src/sketch.stet, src/ticks.stet). | It's about positions and samples, and not about the SVG's coordinates. It holds for any number of columns, so it's only tested that the plot has 1,000, and draws the positions that were kept. Which ticks it has is only tested. |
-| An upload stores the drive's file unwound at that drive's pre-trigger count, or finds the trip that the drive already has with the same hash. A repeat or a refusal changes no drive, trip or capture, and a sound file with the drive's key isn't refused (`add_trip` in src/uploads.stet). | It covers the change to the store. The limits on size and quota, and keeping or deleting the raw file, are outside it. |
-| Looking up a trip by its id gives that trip and its own capture, and a stored trip isn't reported missing (src/state.stet). | It doesn't say which id a page asks for. The raw file is looked up separately. |
-| Whatever the route, a trip is stored together with its capture, and neither is edited or removed. The trip has that capture's length, full scale and peak, and the server's time of receipt, and its trigger is at its drive's pre-trigger count. Only an admin changes a drive, and nobody removes one (src/state.stet). | These are about each change, so rows that are already saved aren't looked at again. |
-| Whatever the route, a trip is only added if `has_key` accepts the caller for its drive (src/state.stet). | That `has_key` accepts just the drive's own key is only tested. |
-| The role that's worked out for a new admin is an admin's, and is above that of everyone in the list of people (src/people.stet). | That the new admin gets it, and can then remove just those before them, is only tested. |
-| Every route needs a credential, apart from `/`, `/login` and `/healthz`. A route that writes is for admins, apart from uploading, signing in or out, and changing your password (src/main.stet). | It doesn't say which kind of credential, so it's only tested that a drive's key opens no page, and that a new engineer isn't an admin. It doesn't cover what `/healthz` writes, which is nothing. |
-
-The proofs about the store and the routes assume that the server library does what it says, as when
-it finds a row or a caller's role. No change skips them.
+| **Unwinding.** In every phase, position i has the buffer's sample at (write index + i) modulo its length. The trigger lands at the pre-trigger count, with samples on both sides. A capture is unwound if its phases and indexes follow the rules for uploads, and otherwise refused (src/capture.stet). | The reason that's given for a refusal is only tested. |
+| **Full scale.** A new capture keeps the full scale that its file gave, and is refused if a phase gives another (src/capture.stet). | Early versions ignored a phase's own full scale. A trip that they stored still shows that phase at the capture's, so its amps can be wrong. |
+| **Amps and times.** A sample's amps are printed as exactly sample × full scale ÷ 32768. Its time is exactly its distance from the trigger times the sample period. Neither has needless zeros (src/amps.stet, src/capture.stet, src/decimals.stet). | Dates are only tested. |
+| **Windows.** A window has exactly the samples between its two times, and is refused as empty only if there are none (src/window.stet). | |
+| **Moving a window.** Each link that zooms or moves picks the samples that NOTES.md promises, as nearly as the capture's ends allow. Zooming in adds no sample, zooming out loses none, and Earlier and Later skip none. A link to a row picks a window with that row. Asking for a window's first and last times gives that same window (src/window.stet). | |
+| **Peaks.** A peak is the largest absolute sample, at the first position that reaches it. That holds for one phase or all, in a window or a whole capture (src/peak.stet). | The comparison's lowest and highest currents are only tested. |
+| **Means.** A phase's mean counts each of its samples in the window once, and no other. It's never below the lowest of them or above the highest. It's printed exactly, as a decimal or a fraction (src/mean.stet). | It's only tested that a fraction is used just where the decimal would never end. |
+| **Sketches.** Every point is within the axes. A long sketch is thinned, but stays in time order and keeps its first and last samples. Thinning hides no spike: within a column's width of each sample, it keeps one as high and one as low. Nothing is thinned unless there are more samples than columns. A time axis has at most 10 ticks, all within it (src/sketch.stet, src/ticks.stet). | The drawing itself is only tested: its coordinates, its 1,000 columns, and which ticks it has. |
+| **Storing an upload.** A new file becomes a trip of its drive, unwound at that drive's pre-trigger count. A repeat, which is a file with the same hash from the same drive, finds the existing trip. A repeat or a refusal changes no drive or trip. This step refuses no valid capture whose key is accepted (src/uploads.stet). | The rest of an upload is only tested: the limits on size and quota, the status and id in the reply, and that the raw file is kept unchanged, or deleted after a refusal. So is recognizing a repeat of an old file that can no longer be read. |
+| **Opening a trip.** A stored trip's id finds that trip and its own samples (src/state.stet). | Finding its raw file is only tested. |
+| **Stored trips.** A trip is stored together with its samples, and no route edits or removes either. Its length, full scale and peak match those samples, and its trigger is at its drive's pre-trigger count at that time. Its time of receipt is the server's (src/state.stet). | Trips that an earlier version stored aren't checked again. |
+| **Drives.** Only an admin registers a drive or changes its pre-trigger count, and nobody removes one. No route adds a trip without passing the check of its drive's key (src/state.stet). | It's only tested that this check accepts the drive's own, current key, and no other. |
+| **Admins.** Given the list of people, the rank that's chosen for a new admin is above all of theirs (src/people.stet). | It's only tested that they get this rank, and can then remove just the engineers and earlier admins. |
+| **Signing in.** Every route needs a sign-in or a key, apart from `/`, `/login` and `/healthz`. A route that changes anything is for admins, apart from uploading, signing in or out, and changing your password (src/main.stet). | It's only tested that a drive's key opens no page, and that a new engineer isn't an admin. The proof leaves out `/healthz`, which changes nothing. |
 
 ### Checked at run time
 
