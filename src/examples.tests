@@ -35,6 +35,11 @@ pub fn example_with_scale(own: Str) -> Text {
   example_at("2027-01-07T08:00:00Z").replace(`"V"`, "\"N\",\"full_scale_amps\":{own}")
 }
 
+// A file whose phase V has these fields too.
+pub fn example_with_fields(fields: Str) -> Text {
+  example_at("2027-01-07T08:00:00Z").replace(`"V"`, "\"V\",{fields}")
+}
+
 // A file for a drive whose pre-trigger count is 4. It runs from -0.25 to 0.3125 ms, and unwinds to:
 //
 //     U: 0   8192  -8192  1   16384  32767  -32768   4096     0  -1

@@ -12,7 +12,7 @@ import ./accounts
 import ./capture { CaptureFile }
 import ./drive_keys
 import ./drives
-import ./examples { example_with_scale }
+import ./examples { example_with_fields, example_with_scale }
 import ./peak
 import ./scenes {
   add_drive, follow, id_of, listed, log_in, people_listed, positions, removable_by, remove_person,
@@ -38,7 +38,7 @@ fn serve_as_first_release() {
         drives.add_routes(edit router)
         drive_keys.add_routes(edit router)
         router.with(http.Options { caller_kinds: ["team_key"] }, group => {
-          group.write("POST /api/trips", store_ignoring_phase_scale)
+          group.write("POST /api/trips", store_ignoring_phase_fields)
         })
       },
       store: database.upkeep(),
@@ -46,8 +46,8 @@ fn serve_as_first_release() {
   }
 }
 
-// It takes pump's upload of any `example_with_scale`.
-fn store_ignoring_phase_scale(caller: SignedIn<Text>, body: http.Body) -> http.Response {
+// It takes pump's upload of the example, whatever else the second phase says of itself.
+fn store_ignoring_phase_fields(caller: SignedIn<Text>, body: http.Body) -> http.Response {
   file = json.decode<CaptureFile>(example_with_scale("null"))
   unwound = capture.unwind(file, 2) catch _ { panic("the example is sound") }
   var sent: Size = 0
@@ -77,7 +77,15 @@ fn store_ignoring_phase_scale(caller: SignedIn<Text>, body: http.Body) -> http.R
 }
 
 test "a stored file that would now be refused keeps its trip, its values and its id" {
-  file = example_with_scale(each("5", "0", `"big"`, "47.29999923706055"))
+  file = each(
+    example_with_scale("5"),
+    example_with_scale("0"),
+    example_with_scale(`"big"`),
+    example_with_scale("47.29999923706055"),
+    example_with_fields(`"write_index":1,"trigger_index":3`),
+    example_with_fields(`"write_index":"top"`),
+  )
+
   with_older_server(serve_as_first_release, () => {
     admin = log_in("admin")
     (pump, fan) = (add_drive(admin, "pump"), add_drive(admin, "fan"))

@@ -1,6 +1,6 @@
 import tasks
 import server/scenarios { anonymous, count_files_containing, set_disk_fault, wait }
-import ./examples { example_at, example_file, example_with_scale }
+import ./examples { example_at, example_file, example_with_fields, example_with_scale }
 import ./scenes { add_drive, issue_key, listed, log_in, with_server }
 
 with scenarios
@@ -87,6 +87,54 @@ test "a phase may repeat the capture's full scale, or give null, and have unknow
     pump = add_drive(admin, "pump")
     for own in ["50.00", "5e1", "null", `50,"gain":5`] {
       samples = admin.get("/trips/{scenes.upload(pump, example_with_scale(own))}/samples.csv")
+      expect samples.body.lines()[3] == "2,0,16384,25,8192,12.5"
+    }
+  })
+}
+
+test "a phase with other indexes or another sample period than the capture's is refused by name" {
+  with_server(() => {
+    admin = log_in("admin")
+    pump = add_drive(admin, "pump")
+    for fields in [
+      `"write_index":1,"trigger_index":3`,
+      `"write_index":0`,
+      `"trigger_index":3`,
+      `"sample_period_ns":125000`,
+    ] {
+      reply = pump.post("/api/trips", example_with_fields(fields))
+      expect reply.status() == 400 and reply.text_at("error") == "uneven_timing"
+      expect reply.text_at("message")
+        == "phase V: its indexes or sample period differ from the capture's"
+      expect listed(admin, "").is_empty() and count_files_containing(marker) == 0
+    }
+  })
+}
+
+test "a phase's indexes and sample period have to be valid ones" {
+  with_server(() => {
+    admin = log_in("admin")
+    pump = add_drive(admin, "pump")
+    for field in ["write_index", "trigger_index", "sample_period_ns"] {
+      for own in [`"top"`, `"3"`, "-1", "0.5", "[3]", "true", "99999999999999999999"] {
+        expect pump.post("/api/trips", example_with_fields("\"{field}\":{own}")).status() == 400
+        expect listed(admin, "").is_empty() and count_files_containing(marker) == 0
+      }
+    }
+  })
+}
+
+test "a phase may repeat the capture's timing, or give null, and other names are ignored" {
+  with_server(() => {
+    admin = log_in("admin")
+    pump = add_drive(admin, "pump")
+    for fields in [
+      `"write_index":3,"trigger_index":0,"sample_period_ns":62500`,
+      `"write_index":null,"trigger_index":null,"sample_period_ns":null`,
+      `"unit":"A"`,
+      `"fullScaleAmps":5,"writeIndex":1`,
+    ] {
+      samples = admin.get("/trips/{scenes.upload(pump, example_with_fields(fields))}/samples.csv")
       expect samples.body.lines()[3] == "2,0,16384,25,8192,12.5"
     }
   })
