@@ -19,8 +19,15 @@ pub type PhaseName = Text
 
 pub data Phase { name: PhaseName, samples: List<i16> }
 
-// A phase as a drive sends it. If it gives no full scale, it has the capture's.
-pub data SentPhase { name: PhaseName, full_scale_amps: FullScale? = none, samples: List<i16> }
+// A phase as a drive sends it. Whatever it doesn't give is as in the capture.
+pub data SentPhase {
+  name: PhaseName,
+  sample_period_ns: Nanoseconds? = none,
+  full_scale_amps: FullScale? = none,
+  write_index: Int? = none,
+  trigger_index: Int? = none,
+  samples: List<i16>,
+}
 
 // The file that a drive uploads. Each phase's samples are in the order of the circular buffer, and
 // `write_index` is where the drive would have written next, so it holds the oldest sample.
@@ -115,6 +122,18 @@ pub fn unwind(file: CaptureFile, pre_trigger: PreTrigger) -> Capture {
   claim if succeeds {
     every phase in file.phases {
       result.full_scale == (phase.full_scale_amps else file.full_scale_amps)
+    }
+  }
+
+  // Each phase is shown in the order, around the trigger and at the times that its file gave for
+  // it.
+  claim if succeeds {
+    every at, sent in file.phases {
+      start = sent.write_index else file.write_index
+      is_rotation(result.phases[at].samples, sent.samples, start)
+        and (start + result.pre_trigger).floor_mod(result.length)
+          == (sent.trigger_index else file.trigger_index)
+        and result.sample_period_ns == (sent.sample_period_ns else file.sample_period_ns)
     }
   }
 

@@ -474,3 +474,44 @@ test "a file is shown at each phase's full scale, or the first phase that differ
     }
   })
 }
+
+// What a phase says of one of its indexes or its sample period.
+type Said = absent | null | same | off_by(i8)
+type Timings = List<[Said; 3]> where 1 <= it.size <= 6
+
+fn Said.differs(self) -> Bool { self is :off_by(distance) and distance != 0 }
+
+fn Said.field(self, name: Str, of_capture: Int) -> Text {
+  match self {
+    :absent => ""
+    :null => ",\"{name}\":null"
+    :same => ",\"{name}\":{of_capture}"
+    :off_by(distance) => ",\"{name}\":{of_capture + distance}"
+  }
+}
+
+test "a file is shown with each phase's timing, or the first phase that differs is named" (
+  timings: Timings,
+) {
+  signals: List<List<i16>> = timings.map(_ => [8192, -32_768, 1, 32_767])
+  recording = Recording { signals, pre_trigger: 2, write_index: 1, full_scale: 50, period_ns: 200 }
+  var file = recording.file()
+  for at, said in timings {
+    name = "\"name\":\"{names[at]}\""
+    indexes = said[0].field("write_index", 1) + said[1].field("trigger_index", 3)
+    file = file.replace(name, name + indexes + said[2].field("sample_period_ns", 200))
+  }
+
+  with_server(() => {
+    admin = log_in("admin")
+    reply = add_drive(admin, "pump").post("/api/trips", file)
+    if timings.find_where(said => said.any(field => field.differs())) is some(at) {
+      expect reply.status() == 400 and reply.text_at("error") == "uneven_timing"
+      expect reply.text_at("message").starts_with("phase {names[at]}:")
+      expect listed(admin, "").is_empty()
+    } else {
+      expect reply.status() == 201
+      recording.check_views(admin, reply.text_at("id"))
+    }
+  })
+}
