@@ -28,6 +28,8 @@
 12. Every link leads to exactly the samples that it promises.
 13. A phase's mean counts each of its samples in the window once, and no other sample.
 14. A mean is never below the lowest current in its row, or above the highest.
+15. A new trip's phase is never shown with indexes or a sample period other than those that its file
+    gave for it.
 
 ## Other rules
 
@@ -53,6 +55,7 @@
   stored gets its trip's id, even if it would be refused as a new file today.
 - A file that has all arrived is stored even if its drive hangs up, unless it has to wait over 30 s
   for its turn on a busy server.
+- A file whose timing is uneven, but that has another flaw too, is refused for that other flaw.
 - Fields of an upload that the server doesn't know are ignored, but stay in the raw file. A file
   that nests more than 10,000 levels deep is rejected.
 - Each drive may store 16 GiB of raw files, or 100,000 of them. Past that, its uploads are rejected,

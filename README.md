@@ -54,6 +54,12 @@ A capture has one full scale. A phase may have a `full_scale_amps` too, but it h
 the same number as the capture's. Otherwise the file gets 400, and if the value is a valid full scale,
 the code is `uneven_full_scales` and the message names the first such phase.
 
+A capture also has one timing. So the same goes for a phase's `write_index`, `trigger_index` and
+`sample_period_ns`, with the code `uneven_timing`.
+
+Fields under any other name are ignored, even `fullScaleAmps` or `writeIndex`. A phase that gives its
+own full scale or timing that way is shown with the capture's, and nothing warns of it.
+
 A new trip gets 201 and `{"id": …}`. The same file from the same drive gets 200 and the same id, so
 it's safe to retry. A bad file gets 400 with an `error` code and a `message`, a bad key gets 401, and
 a file over 16 MiB gets 413. A drive that has used up its quota gets 403 for bytes or 507 for files,
@@ -109,6 +115,7 @@ They all stop at the same places:
 |-|-|
 | **Unwinding.** In every phase, position i has the buffer's sample at (write index + i) modulo its length. The trigger lands at the pre-trigger count, with samples on both sides. A capture is unwound if its phases and indexes follow the rules for uploads, and otherwise refused (src/capture.stet). | The reason that's given for a refusal is only tested. |
 | **Full scale.** A new capture keeps the full scale that its file gave, and is refused if a phase gives another (src/capture.stet). | Early versions ignored a phase's own full scale. A trip that they stored still shows that phase at the capture's, so its amps can be wrong. |
+| **Timing.** Each phase of a new capture is unwound by the indexes that its file gave for it, and has the sample period that it gave. A capture is refused if a phase's differ from its own (src/capture.stet). | Earlier versions ignored a phase's own timing. A trip that they stored still shows that phase with the capture's, so its order and times can be wrong. |
 | **Amps and times.** A sample's amps are printed as exactly sample × full scale ÷ 32768. Its time is exactly its distance from the trigger times the sample period. Neither has needless zeros (src/amps.stet, src/capture.stet, src/decimals.stet). | Dates are only tested. |
 | **Windows.** A window has exactly the samples between its two times, and is refused as empty only if there are none (src/window.stet). | |
 | **Moving a window.** Each link that zooms or moves picks the samples that NOTES.md promises, as nearly as the capture's ends allow. Zooming in adds no sample, zooming out loses none, and Earlier and Later skip none. A link to a row picks a window with that row. Asking for a window's first and last times gives that same window (src/window.stet). | |

@@ -97,6 +97,7 @@ pub type Flaw =
   | trigger_misplaced(position: Int, pre_trigger: Int)
   | nothing_after_trigger
   | uneven_full_scales(first: PhaseName)
+  | uneven_timing(first: PhaseName)
 
 pub fn unwind(file: CaptureFile, pre_trigger: PreTrigger) -> Capture {
   claim succeeds == is_sound(file, pre_trigger)
@@ -153,6 +154,10 @@ pub fn unwind(file: CaptureFile, pre_trigger: PreTrigger) -> Capture {
     }
   }
 
+  for phase in file.phases {
+    if not phase.has_timing_of(file) { fail Flaw.uneven_timing(phase.name) }
+  }
+
   Capture {
     sample_period_ns: file.sample_period_ns,
     full_scale: file.full_scale_amps,
@@ -162,6 +167,12 @@ pub fn unwind(file: CaptureFile, pre_trigger: PreTrigger) -> Capture {
       Phase { name: phase.name, samples: rotated(phase.samples, file.write_index) }
     }),
   }
+}
+
+fn SentPhase.has_timing_of(self, file: CaptureFile) -> Bool {
+  (@write_index else file.write_index) == file.write_index
+    and (@trigger_index else file.trigger_index) == file.trigger_index
+    and (@sample_period_ns else file.sample_period_ns) == file.sample_period_ns
 }
 
 // Returns the length that all of the phases' buffers have.
@@ -203,6 +214,11 @@ pub spec fn is_sound(file: CaptureFile, pre_trigger: Int) -> Bool {
     })
     and (every phase in file.phases {
       phase.full_scale_amps is none or phase.full_scale_amps == file.full_scale_amps
+    })
+    and (every phase in file.phases {
+      (phase.write_index is none or phase.write_index == file.write_index)
+        and (phase.trigger_index is none or phase.trigger_index == file.trigger_index)
+        and (phase.sample_period_ns is none or phase.sample_period_ns == file.sample_period_ns)
     })
     and 0 <= file.write_index < length
     and file.trigger_index == (file.write_index + pre_trigger).floor_mod(length)

@@ -165,5 +165,12 @@ fn refusal(flaw: Flaw) -> error.Error {
       error.bad_request("its full scale differs from the capture's", code: "uneven_full_scales"),
       "phase {name}",
     )
+    :uneven_timing(name) => error.with_field(
+      error.bad_request(
+        "its indexes or sample period differ from the capture's",
+        code: "uneven_timing",
+      ),
+      "phase {name}",
+    )
   }
 }

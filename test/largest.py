@@ -91,14 +91,17 @@ def offset(position):
 
 
 def file_of(buffers):
-    return json.dumps({
-        "tripped_at": "2027-01-07T08:00:00Z",
+    timing = {
         "sample_period_ns": PERIOD_NS,
-        "full_scale_amps": "FULL_SCALE",
         "write_index": WRITE_INDEX,
         "trigger_index": (WRITE_INDEX + PRE_TRIGGER) % LENGTH,
+    }
+    return json.dumps({
+        "tripped_at": "2027-01-07T08:00:00Z",
+        "full_scale_amps": "FULL_SCALE",
+        **timing,
         "phases": [
-            {"name": name, "full_scale_amps": "FULL_SCALE", "samples": buffer}
+            {"name": name, "full_scale_amps": "FULL_SCALE", **timing, "samples": buffer}
             for name, buffer in zip(PHASES, buffers)
         ],
     }).replace('"FULL_SCALE"', FULL_SCALE)
@@ -171,8 +174,9 @@ try:
     for bad_file in largest_bad_files():
         check_refused(key, bad_file)
 
-    # Only the last phase has another full scale.
+    # Only the last phase has another full scale, or another sample period.
     check_refused(key, "99999.999999998".join(file.rsplit(FULL_SCALE, 1)))
+    check_refused(key, ": 999999998,".join(file.rsplit(f": {PERIOD_NS},", 1)))
 
     server.kill()
     server.wait()
