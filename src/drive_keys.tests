@@ -1,5 +1,7 @@
-import server/scenarios { checkpoint, count_writes_containing }
-import ./scenes { add_drive, between, log_in, with_server }
+import tasks
+import server/scenarios { Reply, TestClient, checkpoint, count_writes_containing, kill, start }
+import ./examples { example_file }
+import ./scenes { add_drive, between, drive_with_key, filled_in, issue_key, log_in, with_server }
 
 with scenarios
 
@@ -37,5 +39,70 @@ test "a drive's key opens no page" {
   with_server(() => {
     pump = add_drive(log_in("admin"), "pump")
     expect pump.get("/drives").status() == 401
+  })
+}
+
+const fan_key = "/drives/fan/key"
+
+// Runs a scene with an admin, and a drive called fan that has no key yet.
+fn with_fan(scene: fn(TestClient)) {
+  with_server(() => {
+    admin = log_in("admin")
+    expect admin.post("/drives", "name=fan&pre_trigger=2", :form).status() == 303
+    scene(admin)
+  })
+}
+
+// Opens fan's key page, and returns what its form would send.
+fn open_form(admin: TestClient) -> Text {
+  filled_in(admin.get(fan_key).body, fan_key, "password=admin+password")
+}
+
+fn can_upload(drive: TestClient) -> Bool {
+  status = drive.post("/api/trips", example_file).status()
+  expect status is 200 | 201 | 401
+  status != 401
+}
+
+fn check_turned_away(reply: Reply) {
+  expect reply.status() == 409 and reply.contains("key has changed")
+  expect reply.contains("<a href=\"{fan_key}\">")
+  expect not reply.contains("drive_") and not reply.contains(`id="key"`)
+}
+
+test "a form that's sent again, or was opened before the key changed, leaves the key alone" {
+  with_fan(admin => {
+    (first, second) = (open_form(admin), open_form(admin))
+    fan = drive_with_key("fan", admin.post(fan_key, first, :form))
+    check_turned_away(admin.post(fan_key, first, :form))
+    kill()
+    start([])
+    for form in [first, second] { check_turned_away(admin.post(fan_key, form, :form)) }
+    expect can_upload(fan)
+
+    renewed = drive_with_key("fan", admin.post(fan_key, open_form(admin), :form))
+    expect can_upload(renewed) and not can_upload(fan)
+  })
+}
+
+test "a form that's sent four times at once issues one key" {
+  with_fan(admin => {
+    if each(false, true) { _ = issue_key(admin, "fan") }
+    form = open_form(admin)
+    replies = simulate(only: [], () => tasks.map_index(4, _ => admin.post(fan_key, form, :form)))
+    [issued] = replies.filter(reply => reply.status() == 200) else panic("one has to have a key")
+    for reply in replies.filter(reply => reply.status() != 200) { check_turned_away(reply) }
+    fan = drive_with_key("fan", issued)
+    expect can_upload(fan)
+
+    expect can_upload(issue_key(admin, "fan")) and not can_upload(fan)
+  })
+}
+
+test "a script may send the password alone as JSON too" {
+  with_fan(admin => {
+    replaced = issue_key(admin, "fan")
+    fan = drive_with_key("fan", admin.post(fan_key, `{"password":"admin password"}`))
+    expect can_upload(fan) and not can_upload(replaced)
   })
 }

@@ -1,5 +1,5 @@
 // Steps that the scenes share. A scene runs the real server on a simulated network, disk and clock.
-import server/scenarios { TestClient, anonymous, as_user, checkpoint, start }
+import server/scenarios { Reply, TestClient, anonymous, as_user, checkpoint, start }
 import ./examples { zoom_file }
 import ./main
 
@@ -66,8 +66,26 @@ pub fn removable_by(admin: TestClient) -> List<Text> {
 
 // Issues a new key, and returns a client that sends it as the drive would.
 pub fn issue_key(admin: TestClient, name: Str) -> TestClient {
-  shown = admin.post("/drives/{name}/key", "password={admin.name}+password", :form)
+  drive_with_key(name, admin.post("/drives/{name}/key", "password={admin.name}+password", :form))
+}
+
+// A client that sends the key on this page.
+pub fn drive_with_key(name: Str, shown: Reply) -> TestClient {
   as_user(name).with_header("authorization", "Bearer {between(shown.body, `id="key">`, "<")}")
+}
+
+// The hidden fields of the page's form that posts to `action`, as a browser would read them.
+pub fn hidden_fields(body: Str, action: Str) -> List<(Text, Text)> {
+  form = between(body, "<form method=\"post\" action=\"{action}\">", "</form>")
+  all_between(form, `<input type="hidden"`, ">").map(input => {
+    (between(input, `name="`, `"`), between(input, `value="`, `"`).replace("&amp;", "&"))
+  })
+}
+
+// What a browser sends for that form. `typed` has its other fields, already encoded.
+pub fn filled_in(body: Str, action: Str, typed: Str) -> Text {
+  hidden = hidden_fields(body, action).map(((name, value)) => "{name}={value.percent_encode()}&")
+  hidden.join("") + typed
 }
 
 // Registers a drive whose captures have two samples before the trigger.
