@@ -106,3 +106,42 @@ test "a script may send the password alone as JSON too" {
     expect can_upload(fan) and not can_upload(replaced)
   })
 }
+
+// A number picks one of the forms that are up to date, of which there's always one.
+type Step = send(u8) | script | revoke | restart
+type Steps = List<Step> where it.size <= 8
+
+test "in any order, a form issues a key only while the drive has the one that it was shown for" (
+  steps: Steps,
+) {
+  set_time_limit(2m)
+  with_fan(admin => {
+    // `current` is a position in `keys`, and each form has what it was when that was opened.
+    var keys = List<TestClient>(), current: Int? = none, forms = List<(Text, Int?)>()
+    for step in steps {
+      forms.push((open_form(admin), current))
+      match step {
+        :send(which) => {
+          fresh = forms.filter(((_, shown_for)) => shown_for == current)
+          keys.push(drive_with_key("fan", admin.post(fan_key, fresh[which % fresh.size].0, :form)))
+          current = keys.size - 1
+        }
+        :script => {
+          keys.push(issue_key(admin, "fan"))
+          current = keys.size - 1
+        }
+        :revoke => {
+          expect admin.post("{fan_key}/revoke", "", :form).status() == 303
+          current = none
+        }
+        :restart => start([])
+      }
+
+      for (form, shown_for) in forms {
+        if shown_for != current { check_turned_away(admin.post(fan_key, form, :form)) }
+      }
+
+      for at, key in keys { expect can_upload(key) == (current == at) }
+    }
+  })
+}
