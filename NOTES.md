@@ -30,6 +30,7 @@
 14. A mean is never below the lowest current in its row, or above the highest.
 15. A new trip's phase is never shown with indexes or a sample period other than those that its file
     gave for it.
+16. Sending a key form again never ends the key that it issued.
 
 ## Other rules
 
@@ -44,6 +45,10 @@
   nothing that was stored after the removal.
 - A drive has at most one key. Issuing one asks for the admin's password, shows the key once, and
   ends the old key at once.
+- The form issues a key only while the drive has the key that it had when the form was shown, or had
+  none then and has none now, even if one was issued and revoked in between. Otherwise it gets 409 and
+  changes nothing, and that page says that the key has changed and links to the drive's key page. A
+  wrong password still gets 403, and a post with the password alone always issues a key.
 - A drive's name has 1 to 64 letters, digits, hyphens or underscores, and its case matters.
 - The pre-trigger count is the drive's setting on this server. An upload whose indexes put the trigger
   anywhere else is rejected, and never shifted to fit, so an admin has to change the setting here when
