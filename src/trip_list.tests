@@ -2,8 +2,8 @@ import json
 import server/scenarios { wait, write }
 import ./examples { example_at, example_file }
 import ./scenes {
-  add_drive, between, follow, from_to, id_of, issue_key, link_after, listed, log_in, positions,
-  tick_labels, remove_person, restart_with_admin, upload, with_server,
+  add_drive, all_between, between, follow, from_to, id_of, issue_key, link_after, listed, log_in,
+  positions, table_rows, tick_labels, remove_person, restart_with_admin, upload, with_server,
 }
 
 with scenarios
@@ -85,6 +85,50 @@ test "a drive whose clock is far off still has its trips listed" {
     ids = times.map(time => upload(pump, example_at(time)))
     expect listed(admin, "") == ids
     expect listed(admin, "from=0000-01-01&to=9999-12-31") == ids
+  })
+}
+
+test "today's trip from a drive whose clock was reset is found by when it was received" {
+  with_server(() => {
+    admin = log_in("admin")
+    mill = add_drive(admin, "mill")
+    a = upload(mill, example_at("2020-05-01T08:00:00Z"))
+    b = upload(mill, example_at("1970-01-01T00:00:05Z"))
+    expect mill.post("/api/trips", example_at("2020-05-01T08:00:00Z")).status() == 200
+
+    today = "from=2027-03-01&to=2027-03-01"
+    for usual in ["", "&by=", "&by=tripped"] {
+      expect listed(admin, "drive=mill{usual}") == [a, b]
+      expect listed(admin, "drive=mill&{today}{usual}").is_empty()
+    }
+
+    expect listed(admin, "drive=mill&by=received") == [b, a]
+    expect listed(admin, "drive=mill&{today}&by=received") == [b, a]
+    expect listed(admin, "by=received&to=2020-12-31").is_empty()
+    for other in ["peak", "Received", "received+", "1"] {
+      expect admin.get("/trips?by={other}").status() == 400
+    }
+  })
+}
+
+test "the list gives the time of receipt just before Zoom, and its form keeps the choice of time" {
+  with_server(() => {
+    admin = log_in("admin")
+    id = upload(add_drive(admin, "pump"), example_file)
+    received = between(admin.get("/trips/{id}").body, "<dt>Received</dt><dd>", "<")
+    for (query, chosen) in [
+      ("", "tripped"),
+      ("by=tripped", "tripped"),
+      ("by=received", "received"),
+    ] {
+      body = admin.get("/trips?{query}").body
+      expect all_between(body, "<th>", "</th>")[4..] == ["Received (UTC)", "Zoom"]
+      expect table_rows(body)[0].split(',').get(4) == received
+
+      choice = between(body, `<select name="by">`, "</select>")
+      expect all_between(choice, `value="`, `"`) == ["tripped", "received"]
+      expect all_between(choice, `selected="" value="`, `"`) == [chosen]
+    }
   })
 }
 

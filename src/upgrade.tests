@@ -103,6 +103,7 @@ test "a stored file that would now be refused keeps its trip, its values and its
     expect again.status() == 200 and again.text_at("id") == id
     expect fan.post("/api/trips", file).status() == 400
     expect pump.post("/api/trips", "{file} ").status() == 400
+    expect listed(admin, "by=received") == [id]
     expect listed(admin, "") == [id] and count_files_containing("write_index") == 1
   })
 }
