@@ -1,5 +1,6 @@
 import json
-import server/scenarios { wait, write }
+import time
+import server/scenarios { move_clock, wait, write }
 import ./examples { example_at, example_file }
 import ./scenes {
   add_drive, all_between, between, follow, from_to, id_of, issue_key, link_after, listed, log_in,
@@ -132,12 +133,56 @@ test "the list gives the time of receipt just before Zoom, and its form keeps th
   })
 }
 
+// Both clocks are set to so many hours from the scene's start, so either may jump back.
+type Hours = Int where -72 <= it <= 72
+data Arrival { is_pump: Bool, drive_clock: Hours, server_clock: Hours }
+type Arrivals = List<Arrival> where 3 <= it.size <= 8
+
+test "whatever the clocks say, the list has just the trips of those days, newest first" (
+  arrivals: Arrivals,
+) {
+  set_time_limit(2m)
+  with_server(() => {
+    admin = log_in("admin")
+    (pump, fan) = (add_drive(admin, "pump"), add_drive(admin, "fan"))
+    start = time.parse("2027-03-01T09:00:00Z") else panic("that is a time")
+
+    // Each has a trip's drive, a value of `by`, the trip's time by that, and its id.
+    var known = List<(Text, Text, Text, Text)>(), server_clock = 0
+    for n, arrival in arrivals {
+      move_clock(1h * (arrival.server_clock - server_clock))
+      server_clock = arrival.server_clock
+      (name, drive) = if arrival.is_pump { ("pump", pump) } else { ("fan", fan) }
+      tripped = "{start + 1h * arrival.drive_clock}"
+      id = upload(drive, example_at(tripped).replace("16384", "{n}"))
+      received = between(admin.get("/trips/{id}").body, "<dt>Received</dt><dd>", "<")
+      known.append([(name, "tripped", tripped, id), (name, "received", received, id)])
+    }
+
+    days = ["", "2027-02-28", "2027-03-01", "2027-03-02"]
+    for drive in ["", "pump"] {
+      for clock in ["tripped", "received"] {
+        of_drive = known.filter(it => (drive == "" or it.0 == drive) and it.1 == clock)
+        for first in days {
+          for last in days {
+            found =
+              of_drive.filter(it => first <= it.2[..10] and (last == "" or it.2[..10] <= last))
+            expect listed(admin, "drive={drive}&by={clock}&from={first}&to={last}")
+              == found.map(it => (it.2, it.3)).sorted().reversed().map(it => copy it.1)
+          }
+        }
+      }
+    }
+  })
+}
+
 test "a list that takes several reads has each trip once, even if they all have the same time" {
   with_server(() => {
     admin = log_in("admin")
     pump = add_drive(admin, "pump")
     ids = List.filled_by(rows_per_read + 1, n => upload(pump, example_file.replace("16384", "{n}")))
     expect listed(admin, "drive=pump&from=2027-02-03") == ids.reversed()
+    expect listed(admin, "by=received&from=2027-03-01") == ids.reversed()
   })
 }
 
