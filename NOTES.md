@@ -56,6 +56,10 @@
 - A new pre-trigger count applies only to later uploads. Drives and trips can't be renamed or removed.
 - Each upload gives the time of its trip and its sample period. Offsets are measured from the trigger,
   and dates are in UTC.
+- The list gives each trip's time of receipt too, just before Zoom. That's when its file was first
+  stored, so a repeat doesn't change it. The server never guesses whether a drive's clock is right.
+- The list's form offers both times for its order and dates, and keeps the choice. An empty `by` means
+  `tripped`, and any value but that or `received` gets 400.
 - Two uploads are the same trip only if their bytes are the same. A file that a drive has already
   stored gets its trip's id, even if it would be refused as a new file today.
 - A file that has all arrived is stored even if its drive hangs up, unless it has to wait over 30 s

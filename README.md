@@ -69,7 +69,8 @@ and a full disk is 507 too.
 
 | Address | What it has |
 |-|-|
-| `/trips?drive=pump&from=2027-01-01&to=2027-01-31` | Trips, newest first. Each filter is optional, and both dates are included |
+| `/trips?drive=pump&from=2027-01-01&to=2027-01-31` | Trips, newest first by the drive's clock. Each filter is optional, and both dates are included |
+| `/trips?by=received&from=2027-01-07` | The same, but the order and dates go by when the server received each trip, which finds one from a drive whose clock is wrong. `by=tripped` is the default |
 | `/trips/ID` | The peak and its time, a sketch of each phase, and every sample in time order |
 | `/trips/ID/compare` | The phases on one sketch, with their peaks, ranges and means side by side |
 | `/trips/ID/samples.csv` | The unwound samples, in Q15 and in amps |
@@ -146,7 +147,7 @@ the same drive and hash. A value that's read from a request is checked against i
   size.
 - That slow readers of the largest capture hold up nobody, on a server with 128 MB of memory.
 - That a bad file gets 400, whether it's generated, damaged, deeply nested or as large as is allowed.
-- The list's order and filters, and how dates are shown.
+- The list's order and filters, by either time, and how dates are shown.
 - Signing in, issuing and revoking keys, and which pages an engineer or a drive may open.
 - That a key form that's out of date, or is sent again or several times at once, ends no key.
 - Who may remove whom, and who has a Remove button. That a removed person is shut out, that an admin

@@ -323,8 +323,10 @@ fn Recording.check(self) {
 
     link = "<a href=\"/trips/{id}\">{tripped_at}</a>"
     zoom = "<a href=\"/trips/{id}?around=trigger\">Around the trigger</a>"
+    peak = @amps(peak_of(@signals, @every_position()).0)
+    received = between(admin.get("/trips/{id}").body, "<dt>Received</dt><dd>", "<")
     expect table_rows(admin.get("/trips").body)
-      == ["{link},pump,{@length()},{@amps(peak_of(@signals, @every_position()).0)},{zoom}"]
+      == ["{link},pump,{@length()},{peak},{received},{zoom}"]
     @check_trip(admin, id)
   })
 }

@@ -43,14 +43,16 @@ pub const every_drive = ""
 pub data TripIndexes {
   drive_and_hash: store.Index<(Text, Text)>,
   drive_and_time: store.Index<(Text, time.Date, Moment)>,
+  drive_and_receipt: store.Index<(Text, time.Date, Moment)>,
 }
 
 pub TripIndexes is store.Indexes<Text, Trip> {
   fn add_keys(edit self, _id: Text, trip: Trip) {
     @drive_and_hash.add_unique((trip.drive, trip.file.sha256))
-    date = time.date(trip.tripped_at)
-    @drive_and_time.add((trip.drive, date, trip.tripped_at))
-    @drive_and_time.add((every_drive, date, trip.tripped_at))
+    for drive in [Str(trip.drive), every_drive] {
+      @drive_and_time.add((drive, time.date(trip.tripped_at), trip.tripped_at))
+      @drive_and_receipt.add((drive, time.date(trip.received_at), trip.received_at))
+    }
   }
 }
 
