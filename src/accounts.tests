@@ -124,3 +124,69 @@ test "a stranger gets the same form whether or not a trip or a drive exists" {
     }
   })
 }
+
+// Printable bytes, which a browser may put in a query as they are.
+type QueryByte = u8 where '!' <= it <= '~' and not (it is '"' | '#' | '\'' | '<' | '>')
+type Tries = Int where 0 <= it <= 2
+
+test "signing in leads to any page or download that asked for it, with any query" (
+  query: List<QueryByte>,
+  wrong_tries: Tries,
+) {
+  with_server(() => {
+    trip = "/trips/{upload(add_drive(scenes.log_in("admin"), "pump"), example_file)}"
+    of_trip = ["", "/compare", "/samples.csv", "/capture.json"].map(view => "{trip}{view}")
+    note = query.map(byte => "{Char(byte)}").join("").replace("%", "%25")
+    for path in of_trip + ["/trips", "/drives", "/drives/pump/key", "/people"] {
+      address = "{path}?from_ms=0&note={note}"
+      var asked = anonymous().get(address)
+      for _ in 0..wrong_tries {
+        asked = anonymous().post("/login", form_in(asked, wrong), :form)
+      }
+
+      location = anonymous().post("/login", form_in(asked, right), :form).header("location")
+
+      // A server reads a backslash in the same way whether or not it's escaped.
+      expect location.replace("%5C", `\`) == address
+    }
+  })
+}
+
+// What can change which site a browser takes an address for.
+const pieces: [Str; 16] = [
+  "/",
+  "//",
+  `\`,
+  "\t",
+  "\n",
+  "\r",
+  " ",
+  "\u{0}",
+  "\u{7f}",
+  "\u{ff0f}",
+  ".",
+  "%2f",
+  "@",
+  "?",
+  "https:",
+  "other.example",
+]
+
+// A browser drops tabs and line breaks from an address, and takes a backslash for a slash.
+fn stays_on_this_site(location: Str) -> Bool {
+  as_read = location.replace("\t", "").replace("\n", "").replace("\r", "").replace(`\`, "/")
+  as_read.starts_with("/") and not as_read.starts_with("//")
+}
+
+test "whatever the form's fields say, signing in works and stays on this site" (
+  chosen: List<u8>,
+  rest: Text,
+  after_wrong_password: Bool,
+) {
+  text = chosen.map(at => pieces[at % pieces.size]).join("") + rest
+  with_server(() => {
+    for start in ["", "/"] {
+      expect stays_on_this_site(location_with("{start}{text}", after_wrong_password))
+    }
+  })
+}
