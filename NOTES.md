@@ -31,12 +31,17 @@
 15. A new trip's phase is never shown with indexes or a sample period other than those that its file
     gave for it.
 16. Sending a key form again never ends the key that it issued.
+17. Signing in never takes me to another site.
 
 ## Other rules
 
 - Only an admin registers drives, changes their pre-trigger counts, issues keys, and adds or removes
   engineers. Nobody signs up by themselves.
 - Engineers sign in, and each of them sees every drive.
+- Signing in on the form that a page or download showed leads to that address with its query, even
+  after wrong passwords. A row's `#at-…` is lost, since a browser doesn't send it. Any other sign-in
+  leads to the list, as does a form whose address isn't on this site. The form is the same whether or
+  not the trip or drive exists.
 - An admin can remove any admin who was added before them. Removing themselves or a later admin gets
   403, and a restart never changes who may remove whom. The admins who were added before there was
   this order count as added together, so only a newer one can remove them.

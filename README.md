@@ -149,6 +149,7 @@ the same drive and hash. A value that's read from a request is checked against i
 - That a bad file gets 400, whether it's generated, damaged, deeply nested or as large as is allowed.
 - The list's order and filters, by either time, and how dates are shown.
 - Signing in, issuing and revoking keys, and which pages an engineer or a drive may open.
+- That signing in leads back to the address that was opened, and never to another site.
 - That a key form that's out of date, or is sent again or several times at once, ends no key.
 - Who may remove whom, and who has a Remove button. That a removed person is shut out, that an admin
   remains, and that drives go on uploading. src/people_model.tests compares these with a plain list,

@@ -98,6 +98,14 @@ test "a form that names another site leads to the list" {
   })
 }
 
+test "so does one with a control character, which no redirect can carry" {
+  with_server(() => {
+    for text in ["/\u{7f}", "/\u{0}", "/trips\r\nset-cookie: a=b"] {
+      expect location_with(text, false) == "/" and location_with(text, true) == "/"
+    }
+  })
+}
+
 test "opening a path that looks like another site, and then signing in, leads to the list" {
   with_server(() => {
     var browser = anonymous().with_cookies()

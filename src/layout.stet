@@ -3,6 +3,7 @@ import error
 import markup
 import server/http { Request, Response }
 import server/page
+import ./destination
 
 const style: Html = embed "style.html"
 
@@ -34,11 +35,13 @@ pub fn respond(title: Str, content: Html, status: u16 = 200) -> Response {
   page.html(status, "{opening(title)}{content}{closing}")
 }
 
-pub fn sign_in_page(status: u16, message: Str) -> Response {
+// `next` is the address that signing in leads to.
+pub fn sign_in_page(status: u16, message: Str, next: Href) -> Response {
   page.html(status, """
     {head("Sign in")}
     <main><h1>Trip snapshots</h1><p>{message}</p>
     <form method="post" action="/login">
+      <input type="hidden" name="next" value="{next}">
       <label>Name <input name="name" autocomplete="username" required autofocus></label>
       <label>Password
         <input name="password" type="password" autocomplete="current-password" required></label>
@@ -49,11 +52,11 @@ pub fn sign_in_page(status: u16, message: Str) -> Response {
 
 pub fn error_page(request: Request, failure: error.Error) -> Response {
   if failure.status == 401 {
-    is_login = request.path == "/login"
-    return sign_in_page(
-      401,
-      if is_login { "The name or password is wrong." } else { "Please sign in." },
-    )
+    if request.path == "/login" {
+      return sign_in_page(401, "The name or password is wrong.", destination.sent_with(request))
+    }
+
+    return sign_in_page(401, "Please sign in.", destination.asked_for(request))
   }
 
   respond("That didn't work", "<p>{explanation(failure)}</p>", failure.status)
