@@ -93,6 +93,13 @@ Both pages have a form for it, and links that zoom and move it. The raw file is 
 
 ## Limits
 
+- Each trip takes memory for as long as the server runs, whatever its capture's size, and trips can't
+  be removed. **Allow 128 MB, plus 2 KB for each trip,** which is 330 MB for 100,000. A trip was
+  measured at 1.2 to 1.6 KB of the server's limit, depending on the length of its drive's name.
+- With too little memory, the largest uploads fail first, with 500, 503 or 507, and then small ones
+  get 507. With 128 MB, the largest failed from as few as 40,000 trips, and small ones from about
+  75,000. No accepted trip is lost, and restarting with more memory cures it. The limit is the
+  container's or the machine's, unless you set one, as in `STET_MEMORY=512M`.
 - One account may open any number of pages. An open page or CSV of the largest capture takes about
   3 MB until it has been sent. About 100 at once use up a server with 512 MB, and further ones get 503.
 - Replies aren't padded to hide their timing. A server's first upload takes about 1 ms longer, so a
@@ -146,6 +153,8 @@ the same drive and hash. A value that's read from a request is checked against i
 - That ticks' labels don't overlap or get clipped, if no character is wider than 0.65 of the font's
   size.
 - That slow readers of the largest capture hold up nobody, on a server with 128 MB of memory.
+- The memory to allow for each trip, and that a restart with that much cures a full server.
+  slow/memory.py checks those, and is only run by hand.
 - That a bad file gets 400, whether it's generated, damaged, deeply nested or as large as is allowed.
 - The list's order and filters, by either time, and how dates are shown.
 - Signing in, issuing and revoking keys, and which pages an engineer or a drive may open.
