@@ -1,13 +1,5 @@
 # Notes
 
-## Open question
-
-- How should a mean be shown if its decimal never ends, as that of 0, 12.5 and 0 A doesn't? The ticket
-  for means doesn't say, and rule 3 forbids rounding, so it's the exact fraction `12.5 / 3`. That's
-  what most windows get, unless their number of samples is a product of twos and fives, like 200 or
-  320. Would a rounded figure that's marked as one, such as `≈ 4.167`, be welcome beside it? It would
-  be quicker to read, but needs an exception to rule 3, and perhaps to rule 14.
-
 ## Rules that must always hold
 
 1. I see the samples in the order that the drive took them: position i is the buffer's sample at
@@ -86,7 +78,7 @@
   divided by the number of samples. Every sample counts, even where the sketch is thinned. A negative
   mean has a minus sign, and a mean of zero is `0`.
 - A mean is a decimal with all of its digits if they end. Otherwise it's that sum and that number of
-  samples, as in `-12.5 / 3`.
+  samples, as in `-12.5 / 3`, with no rounded figure beside it.
 - The form for a window starts with the times of the first and last samples that are shown.
 - A window of n samples has its middle at its first position plus half of n, rounded down. Both pages
   have these links, which stay on that kind of page, and leave out any that would change nothing:

@@ -123,7 +123,7 @@ They all stop at the same places:
 |-|-|
 | **Unwinding.** In every phase, position i has the buffer's sample at (write index + i) modulo its length. The trigger lands at the pre-trigger count, with samples on both sides. A capture is unwound if its phases and indexes follow the rules for uploads, and otherwise refused (src/capture.stet). | The reason that's given for a refusal is only tested. |
 | **Full scale.** A new capture keeps the full scale that its file gave, and is refused if a phase gives another (src/capture.stet). | Early versions ignored a phase's own full scale. A trip that they stored still shows that phase at the capture's, so its amps can be wrong. |
-| **Timing.** Each phase of a new capture is unwound by the indexes that its file gave for it, and has the sample period that it gave. A capture is refused if a phase's differ from its own (src/capture.stet). | Earlier versions ignored a phase's own timing. A trip that they stored still shows that phase with the capture's, so its order and times can be wrong. |
+| **Timing.** Each phase of a new capture is unwound by the indexes that its file gave for it, and has the sample period that it gave. A file is refused if a phase's own differ from the capture's (src/capture.stet). | Earlier versions ignored a phase's own timing. A trip that they stored still shows that phase with the capture's, so its order and times can be wrong. |
 | **Amps and times.** A sample's amps are printed as exactly sample × full scale ÷ 32768. Its time is exactly its distance from the trigger times the sample period. Neither has needless zeros (src/amps.stet, src/capture.stet, src/decimals.stet). | Dates are only tested. |
 | **Windows.** A window has exactly the samples between its two times, and is refused as empty only if there are none (src/window.stet). | |
 | **Moving a window.** Each link that zooms or moves picks the samples that NOTES.md promises, as nearly as the capture's ends allow. Zooming in adds no sample, zooming out loses none, and Earlier and Later skip none. A link to a row picks a window with that row. Asking for a window's first and last times gives that same window (src/window.stet). | |

@@ -93,3 +93,8 @@ worst is first.
     were already signed in could read trips.
 11. **A link to a window is lost at sign-in.** An engineer who opens `/trips/ID?from_ms=0` while signed
     out is sent to the list of trips after signing in, and has to open the link again.
+
+## The owner's answers, 2027-01-07
+
+Gaps 2, 4, 7 and 11 are mended, and README.md's "Limits" answers gap 8. The other gaps stay as built,
+and so does a mean's exact fraction.
