@@ -49,6 +49,14 @@ test "signing in leads to the link that was opened, even after a wrong password"
   })
 }
 
+test "so it does if the form with the wrong password arrives slowly" {
+  with_server(() => {
+    slow = anonymous().with_slow_body(5s)
+    refused = slow.post("/login", form_in(anonymous().get("/drives"), wrong), :form)
+    expect slow.post("/login", form_in(refused, right), :form).header("location") == "/drives"
+  })
+}
+
 test "any other sign-in leads to the list" {
   with_server(() => {
     var browser = anonymous().with_cookies()
@@ -71,16 +79,30 @@ test "a script may sign in with JSON" {
   })
 }
 
+test "the longest link doesn't stop its form from signing in" {
+  with_server(() => {
+    address = "/trips?note={each("/", `\`).repeat(32_000)}"
+    refused = anonymous().post("/login", form_in(anonymous().get(address), wrong), :form)
+    reply = anonymous().post("/login", form_in(refused, right), :form)
+    expect reply.status() == 303 and reply.header("location").replace("%5C", `\`) == address
+  })
+}
+
+// Returns none for a form that's too large, which no link can make.
+fn send(form: Str) -> Reply? {
+  reply = anonymous().post("/login", form, :form)
+  expect (reply.status() == 413) == (form.size > 192 * 1024)
+  if reply.status() == 413 { none } else { reply }
+}
+
 // Signs in with this text in each hidden field, and returns where that leads.
-fn location_with(text: Str, after_wrong_password: Bool) -> Text {
+fn location_with(text: Str, after_wrong_password: Bool) -> Text? {
   fields = hidden_fields(anonymous().get("/drives").body, "/login")
   planted = fields.map(((name, _)) => "{name}={text.percent_encode()}&").join("")
   var form = planted + right
-  if after_wrong_password {
-    form = form_in(anonymous().post("/login", planted + wrong, :form), right)
-  }
+  if after_wrong_password { form = form_in(try send(planted + wrong), right) }
 
-  reply = anonymous().post("/login", form, :form)
+  reply = try send(form)
   expect reply.status() == 303
   reply.header("location")
 }
@@ -194,7 +216,8 @@ test "whatever the form's fields say, signing in works and stays on this site" (
   text = chosen.map(at => pieces[at % pieces.size]).join("") + rest
   with_server(() => {
     for start in ["", "/"] {
-      expect stays_on_this_site(location_with("{start}{text}", after_wrong_password))
+      location = location_with("{start}{text}", after_wrong_password) else continue
+      expect stays_on_this_site(location)
     }
   })
 }

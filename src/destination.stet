@@ -13,11 +13,10 @@ pub fn asked_for(request: Request) -> Href {
   checked(request.target().replace(`\`, "%5C"))
 }
 
-// For a post of the sign-in form, whose fields may have been changed to anything. This can't fail,
-// since the page for a wrong password needs it too.
+// For a post of the sign-in form, whose fields may have been changed to anything.
 pub fn sent_with(request: Request) -> Href {
-  next = hidden_field.value_in(request, "next") catch _ { return home }
-  checked(next else return home)
+  next = hidden_field.value_in(request, "next") else return home
+  checked(next)
 }
 
 // An Href may have a DEL in it, but a redirect to one gets 500.

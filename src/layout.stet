@@ -52,10 +52,6 @@ pub fn sign_in_page(status: u16, message: Str, next: Href) -> Response {
 
 pub fn error_page(request: Request, failure: error.Error) -> Response {
   if failure.status == 401 {
-    if request.path == "/login" {
-      return sign_in_page(401, "The name or password is wrong.", destination.sent_with(request))
-    }
-
     return sign_in_page(401, "Please sign in.", destination.asked_for(request))
   }
 
