@@ -35,6 +35,19 @@ test "a key needs the admin's password and a registered drive" {
   })
 }
 
+test "a key may be revoked twice, but only for a registered drive" {
+  with_server(() => {
+    admin = log_in("admin")
+    pump = add_drive(admin, "pump")
+    for _ in 0..2 {
+      expect admin.post("/drives/pump/key/revoke", "", :form).status() == 303
+    }
+
+    expect pump.post("/api/trips", example_file).status() == 401
+    expect admin.post("/drives/fan/key/revoke", "", :form).status() == 404
+  })
+}
+
 test "a drive's key opens no page" {
   with_server(() => {
     pump = add_drive(log_in("admin"), "pump")
@@ -82,6 +95,16 @@ test "a form that's sent again, or was opened before the key changed, leaves the
 
     renewed = drive_with_key("fan", admin.post(fan_key, open_form(admin), :form))
     expect can_upload(renewed) and not can_upload(fan)
+  })
+}
+
+test "an outdated form with a wrong password is refused for the password" {
+  with_fan(admin => {
+    outdated = filled_in(admin.get(fan_key).body, fan_key, "password=a+wrong+guess")
+    fan = issue_key(admin, "fan")
+    reply = admin.post(fan_key, outdated, :form)
+    expect reply.status() == 403 and reply.contains("That isn't your password.")
+    expect can_upload(fan)
   })
 }
 

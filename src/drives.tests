@@ -1,5 +1,6 @@
 import server/scenarios { anonymous, kill, start }
-import ./scenes { log_in, with_server }
+import ./examples { example_file }
+import ./scenes { add_drive, add_engineer, all_between, log_in, table_rows, upload, with_server }
 
 with scenarios
 
@@ -38,5 +39,25 @@ test "the page shows each drive's latest setting" {
     expect admin.post("/drives/pump/pre-trigger", "pre_trigger=300", :form).status() == 303
     expect admin.get("/drives").body.contains(`value="300"`)
     expect admin.post("/drives/fan/pre-trigger", "pre_trigger=300", :form).status() == 404
+  })
+}
+
+test "an engineer sees each drive's setting, but none of an admin's links or forms" {
+  with_server(() => {
+    admin = log_in("admin")
+    _ = add_drive(admin, "pump")
+    body = add_engineer(admin, "ann").get("/drives").body
+    expect table_rows(body) == ["<a href='/trips?drive=pump'>pump</a>,2,"]
+    expect not body.contains("Upload key")
+    expect all_between(body, "<form", ">") == [` method="post" action="/logout"`]
+  })
+}
+
+test "names that differ only in case are different drives" {
+  with_server(() => {
+    admin = log_in("admin")
+    for name in ["pump", "Pump"] { _ = upload(add_drive(admin, name), example_file) }
+    expect admin.get("/trips?drive=Pump").contains("<p>1 trip</p>")
+    expect admin.get("/trips?drive=PUMP").status() == 404
   })
 }

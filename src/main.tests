@@ -27,6 +27,14 @@ test "each page is only for those who may see it" {
   })
 }
 
+test "a stranger may check the server's health, and is sent from / to the list" {
+  with_server(() => {
+    expect anonymous().get("/healthz").status() == 200
+    home = anonymous().get("/")
+    expect home.status() == 303 and home.header("location") == "/trips"
+  })
+}
+
 // Everyone shares the drives and trips, so a "customer" here is just an engineer and a drive.
 fn set_up(name: Str) -> Customer {
   admin = log_in("admin")

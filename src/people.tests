@@ -2,8 +2,8 @@ import tasks
 import server/scenarios { anonymous, power_loss, start, wait }
 import ./examples { example_at, example_file, example_with_scale }
 import ./scenes {
-  add_drive, add_engineer, between, can_log_in, id_of, listed, log_in, people_listed, removable_by,
-  remove_person, restart_with_admin, table_rows, upload, with_server,
+  add_drive, add_engineer, all_between, between, can_log_in, id_of, listed, log_in, people_listed,
+  removable_by, remove_person, restart_with_admin, table_rows, upload, with_server,
 }
 
 with scenarios
@@ -23,6 +23,15 @@ test "an engineer can browse until they're removed" {
     expect admin.post("/people/{id}/remove", "", :form).status() == 303
     expect ann.get("/trips").status() == 401
     expect anonymous().post("/login", "name=ann&password=ann+password", :form).status() == 401
+  })
+}
+
+test "an engineer's page of people names nobody, and only lets them change their password" {
+  with_server(() => {
+    body = add_engineer(log_in("admin"), "engineer-ann").get("/people").body
+    expect not body.contains("admin") and not body.contains("engineer-ann")
+    expect all_between(body, "<form", ">")
+      == [` method="post" action="/logout"`, ` method="post" action="/password"`]
   })
 }
 

@@ -1,3 +1,4 @@
+import gzip
 import tasks
 import server/scenarios { anonymous, count_files_containing, set_disk_fault, wait }
 import ./examples { example_at, example_file, example_with_fields, example_with_scale }
@@ -22,6 +23,21 @@ test "a file that's sent again is the same trip, unless another drive sends it" 
 
     expect fan.post("/api/trips", example_file).status() == 201
     expect count_files_containing(marker) == 2
+  })
+}
+
+test "a retry with any other bytes is a second trip, and a gzipped file is refused" {
+  with_server(() => {
+    admin = log_in("admin")
+    pump = add_drive(admin, "pump")
+    expect scenes.upload(pump, example_file) != scenes.upload(pump, "{example_file}\n")
+
+    gzipped = gzip.compress(example_file)
+    for drive in [pump, pump.with_header("content-encoding", "gzip")] {
+      expect drive.call_with_bytes("POST", "/api/trips", gzipped).status() == 400
+    }
+
+    expect admin.get("/trips").contains("<p>2 trips</p>")
   })
 }
 
@@ -140,6 +156,19 @@ test "a phase may repeat the capture's timing, or give null, and other names are
   })
 }
 
+test "a misplaced trigger is reported first, then any phase's full scale, and then timing" {
+  with_server(() => {
+    pump = add_drive(log_in("admin"), "pump")
+    file = example_with_fields(`"full_scale_amps":5`).replace(`"U"`, `"U","write_index":1`)
+    reply = pump.post("/api/trips", file)
+    expect reply.status() == 400 and reply.text_at("error") == "uneven_full_scales"
+    expect reply.text_at("message").starts_with("phase V:")
+
+    misplaced = pump.post("/api/trips", file.replace(`"trigger_index":0`, `"trigger_index":1`))
+    expect misplaced.status() == 400 and misplaced.text_at("error") == "trigger_misplaced"
+  })
+}
+
 // The example, with a field that the server doesn't know, which makes it this many levels deep.
 fn example_nested(levels: Int) -> Text {
   note = "{"[".repeat(levels - 1)}{"]".repeat(levels - 1)}"
@@ -174,6 +203,14 @@ test "an upload that a full disk rejects stores nothing, and can be sent again" 
     set_disk_fault(:ok)
     expect listed(admin, "").is_empty() and count_files_containing(marker) == 0
     expect pump.post("/api/trips", example_file).status() == 201
+  })
+}
+
+test "an unreadable file is refused without being written, so a full disk doesn't hide why" {
+  with_server(() => {
+    pump = add_drive(log_in("admin"), "pump")
+    set_disk_fault(:full, optional: true)
+    expect pump.post("/api/trips", example_file.replace("32767", "32768")).status() == 400
   })
 }
 

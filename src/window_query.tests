@@ -1,6 +1,6 @@
 import server/scenarios { anonymous }
-import ./examples { capture_of }
-import ./scenes { between, with_zoom_example }
+import ./examples { capture_of, example_file }
+import ./scenes { add_drive, between, log_in, upload, with_server, with_zoom_example }
 
 test "a time may be written in any way that's exact" {
   written = each("0.0625", "0.062500000000", "+.0625", "00.0625", "6.25e-2")
@@ -34,6 +34,26 @@ test "a time that isn't a number, or is too fine or too far, gets 400" with scen
         reply = reader.get("{trip}{view}?{query}")
         expect reply.status() == 400 and reply.contains("{query.cut('=').0} has to be a number")
         expect anonymous().get("{trip}{view}?{query}").status() == 401
+      }
+    }
+  })
+}
+
+test "each view reads a window in the same way, once it has found the trip" with scenarios {
+  with_server(() => {
+    admin = log_in("admin")
+    trip = "/trips/{upload(add_drive(admin, "pump"), example_file)}"
+    for view in views {
+      expect admin.get("{trip}{view}?around=peak").status() == 400
+      expect admin.get("{trip}{view}?around=").bytes() == admin.get("{trip}{view}").bytes()
+
+      empty = admin.get("{trip}{view}?from_ms=1")
+      expect empty.status() == 400
+      expect between(empty.body, "<p>", "</p>")
+        == "That window has no sample. The capture runs from -0.125 ms to 0.125 ms."
+
+      for query in ["", "?from_ms=abc"] {
+        expect admin.get("/trips/unknown{view}{query}").status() == 404
       }
     }
   })
