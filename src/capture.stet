@@ -87,6 +87,10 @@ pub fn time_text(nanoseconds: Int) -> Text {
   decimals.quotient(nanoseconds, 1_000_000)
 }
 
+// What all of a capture's phases have in common. A phase may give it too, but only as the capture
+// does.
+pub type SharedProperty = full_scale | timing
+
 // Why a file can't be unwound.
 pub type Flaw =
   | phase_count
@@ -96,8 +100,7 @@ pub type Flaw =
   | index_outside_buffer
   | trigger_misplaced(position: Int, pre_trigger: Int)
   | nothing_after_trigger
-  | uneven_full_scales(first: PhaseName)
-  | uneven_timing(first: PhaseName)
+  | phase_differs(first: PhaseName, property: SharedProperty)
 
 pub fn unwind(file: CaptureFile, pre_trigger: PreTrigger) -> Capture {
   claim succeeds == is_sound(file, pre_trigger)
@@ -148,15 +151,8 @@ pub fn unwind(file: CaptureFile, pre_trigger: PreTrigger) -> Capture {
   if position != pre_trigger { fail Flaw.trigger_misplaced(position, pre_trigger) }
   if position == length - 1 { fail Flaw.nothing_after_trigger }
 
-  for phase in file.phases {
-    if phase.full_scale_amps is some(own) and own != file.full_scale_amps {
-      fail Flaw.uneven_full_scales(phase.name)
-    }
-  }
-
-  for phase in file.phases {
-    if not phase.has_timing_of(file) { fail Flaw.uneven_timing(phase.name) }
-  }
+  check_phases_agree(file, :full_scale)
+  check_phases_agree(file, :timing)
 
   Capture {
     sample_period_ns: file.sample_period_ns,
@@ -169,10 +165,19 @@ pub fn unwind(file: CaptureFile, pre_trigger: PreTrigger) -> Capture {
   }
 }
 
-fn SentPhase.has_timing_of(self, file: CaptureFile) -> Bool {
-  (@write_index else file.write_index) == file.write_index
-    and (@trigger_index else file.trigger_index) == file.trigger_index
-    and (@sample_period_ns else file.sample_period_ns) == file.sample_period_ns
+fn check_phases_agree(file: CaptureFile, property: SharedProperty) {
+  for phase in file.phases {
+    if not phase.agrees_on(property, file) { fail Flaw.phase_differs(phase.name, property) }
+  }
+}
+
+fn SentPhase.agrees_on(self, property: SharedProperty, file: CaptureFile) -> Bool {
+  match property {
+    :full_scale => (@full_scale_amps else file.full_scale_amps) == file.full_scale_amps
+    :timing => (@write_index else file.write_index) == file.write_index
+      and (@trigger_index else file.trigger_index) == file.trigger_index
+      and (@sample_period_ns else file.sample_period_ns) == file.sample_period_ns
+  }
 }
 
 // Returns the length that all of the phases' buffers have.

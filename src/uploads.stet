@@ -9,7 +9,7 @@ import server/attachments
 import server/http { Request, Response, SignedIn }
 import server/saved_state { Tx }
 import server/verbs { Verbs }
-import ./capture { CaptureFile, Flaw, max_phases, max_samples }
+import ./capture { CaptureFile, Flaw, max_phases, max_samples, SharedProperty }
 import ./nesting
 import ./peak
 import ./state { database, DriveName, has_key, State, Trip }
@@ -161,16 +161,18 @@ fn refusal(flaw: Flaw) -> error.Error {
       "the capture has no sample after its trigger",
       code: "nothing_after_trigger",
     )
-    :uneven_full_scales(name) => error.with_field(
-      error.bad_request("its full scale differs from the capture's", code: "uneven_full_scales"),
-      "phase {name}",
-    )
-    :uneven_timing(name) => error.with_field(
-      error.bad_request(
-        "its indexes or sample period differ from the capture's",
-        code: "uneven_timing",
-      ),
-      "phase {name}",
-    )
+    :phase_differs(name, property) => {
+      (code, difference) = words_for(property)
+      error.with_field(
+        error.bad_request("its {difference} from the capture's", code: "{code}"),
+        "phase {name}",
+      )
+    }
   }
+}
+
+// The refusal's code, and its words for what differs.
+table words_for(property: SharedProperty) -> (Literal, Literal) {
+  :full_scale => ("uneven_full_scales", "full scale differs")
+  :timing     => ("uneven_timing", "indexes or sample period differ")
 }
