@@ -30,11 +30,6 @@ pub const example_file = `{"tripped_at":"2027-02-03T04:05:06Z","sample_period_ns
 // The same capture, from a trip at another time.
 pub fn example_at(time: Str) -> Text { example_file.replace("2027-02-03T04:05:06Z", time) }
 
-// A file with a full scale of 50 A, whose second phase, N, gives this JSON as its own.
-pub fn example_with_scale(own: Str) -> Text {
-  example_at("2027-01-07T08:00:00Z").replace(`"V"`, "\"N\",\"full_scale_amps\":{own}")
-}
-
 // A file whose phase V has these fields too.
 pub fn example_with_fields(fields: Str) -> Text {
   example_at("2027-01-07T08:00:00Z").replace(`"V"`, "\"V\",{fields}")

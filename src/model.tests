@@ -433,87 +433,96 @@ test "the pages agree with the model, for every window of a short capture" {
   })
 }
 
-// What a phase says of its full scale. `nearly` is as close to the capture's as another can be.
-type PhaseScale = absent | null | same | nearly | own(FullScale)
-type PhaseScales = List<PhaseScale> where 1 <= it.size <= 6
-
-// The full scale that the phase's sensor has, and the field that says so in its file.
-fn PhaseScale.given(self, of_capture: FullScale) -> (FullScale, Text) {
-  scale: FullScale = match self {
-    :absent => return (of_capture, "")
-    :null => return (of_capture, `,"full_scale_amps":null`)
-    :same => of_capture
-    :nearly => if of_capture < 1 { of_capture + 0.000000001 } else { of_capture - 0.000000001 }
-    :own(other) => other
-  }
-
-  (scale, ",\"full_scale_amps\":{scale.text().without_trailing_zeros()}")
+// The fields that a phase may give for itself. A value is a whole number of the field's last
+// decimal place, and is drawn from `least` to `most`.
+table OwnField     | code: Str            | places: Int | least: Int | most: Int {
+  full_scale_amps  | "uneven_full_scales" | 9           | 1          | 100_000_000_000_000
+  write_index      | "uneven_timing"      | 0           | -1_000     | 1_000
+  trigger_index    | "uneven_timing"      | 0           | -1_000     | 1_000
+  sample_period_ns | "uneven_timing"      | 0           | 1          | 1_000_000_000
 }
 
-test "a file is shown at each phase's full scale, or the first phase that differs is named" (
+// What a phase says of one of them. `nearly` is as close to the capture's value as another can be.
+type Said = absent | null | same | nearly | off_by(i8) | own(Units)
+type Units = Int where 1 <= it <= 100_000_000_000_000
+type SaidByPhases = List<[Said; 4]> where 1 <= it.size <= 6
+
+fn Recording.value_of(self, field: OwnField) -> Int {
+  match field {
+    :full_scale_amps => @full_scale.units
+    :write_index => @write_index
+    :trigger_index => (@write_index + @pre_trigger) % @length()
+    :sample_period_ns => @period_ns
+  }
+}
+
+// The value that's true of the phase, which is always a valid one.
+fn Said.value(self, field: OwnField, recording: Recording) -> Int {
+  of_capture = recording.value_of(field)
+  distance: Int = match self {
+    :absent | :null | :same => 0
+    :nearly => 1
+    :off_by(steps) => steps
+    :own(units) => return (units - 1) % field.most + 1
+  }
+
+  if field.least <= of_capture + distance <= field.most {
+    of_capture + distance
+  } else {
+    of_capture - distance
+  }
+}
+
+// How the phase's file says that, with a comma before it.
+fn Said.json(self, field: OwnField, recording: Recording) -> Text {
+  if self is :absent { return "" }
+  number = decimal.text(@value(field, recording), field.places)
+  written: Text = if self is :null {
+    "null"
+  } else if field.places == 0 {
+    number
+  } else {
+    number.without_trailing_zeros()
+  }
+
+  ",\"{field.name}\":{written}"
+}
+
+fn file_saying(recording: Recording, phases: [[Said; 4]]) -> Text {
+  var file = recording.file()
+  for at, said in phases {
+    name = "\"name\":\"{names[at]}\""
+    fields = OwnField.all.map(field => said[Int(field)].json(field, recording))
+    file = file.replace(name, name + fields.join(""))
+  }
+
+  file
+}
+
+// The file is sent again as each difference is mended, in the order that they have to be reported.
+test "the first phase that differs is named, until each has the capture's full scale and timing" (
   full_scale: FullScale,
-  phase_scales: PhaseScales,
+  drawn: SaidByPhases,
 ) {
-  signals: List<List<i16>> = phase_scales.map(_ => [8192, -32_768, 1, 32_767])
-  recording = Recording { signals, pre_trigger: 2, write_index: 1, full_scale, period_ns: 125 }
-  given = phase_scales.map(scale => scale.given(full_scale))
-  var file = recording.file()
-  for at, (_, field) in given {
-    name = "\"name\":\"{names[at]}\""
-    file = file.replace(name, name + field)
-  }
-
+  signals: List<List<i16>> = drawn.map(_ => [8192, -32_768, 1, 32_767])
+  recording = Recording { signals, pre_trigger: 2, write_index: 1, full_scale, period_ns: 200 }
   with_server(() => {
     admin = log_in("admin")
-    reply = add_drive(admin, "pump").post("/api/trips", file)
-    if given.find_where(((scale, _)) => scale != full_scale) is some(at) {
-      expect reply.status() == 400 and reply.text_at("error") == "uneven_full_scales"
-      expect reply.text_at("message").starts_with("phase {names[at]}:")
-      expect listed(admin, "").is_empty()
-    } else {
-      expect reply.status() == 201
-      recording.check_views(admin, reply.text_at("id"))
+    pump = add_drive(admin, "pump")
+    var phases: List<[Said; 4]> = copy drawn
+    for code in ["uneven_full_scales", "uneven_timing"] {
+      for at, said in drawn {
+        for field in OwnField.all.filter(field => field.code == code) {
+          if said[Int(field)].value(field, recording) == recording.value_of(field) { continue }
+          reply = pump.post("/api/trips", file_saying(recording, phases))
+          expect reply.status() == 400 and reply.text_at("error") == code
+          expect reply.text_at("message").starts_with("phase {names[at]}:")
+          expect listed(admin, "").is_empty()
+          phases[at][Int(field)] = :same
+        }
+      }
     }
-  })
-}
 
-// What a phase says of one of its indexes or its sample period.
-type Said = absent | null | same | off_by(i8)
-type Timings = List<[Said; 3]> where 1 <= it.size <= 6
-
-fn Said.differs(self) -> Bool { self is :off_by(distance) and distance != 0 }
-
-fn Said.field(self, name: Str, of_capture: Int) -> Text {
-  match self {
-    :absent => ""
-    :null => ",\"{name}\":null"
-    :same => ",\"{name}\":{of_capture}"
-    :off_by(distance) => ",\"{name}\":{of_capture + distance}"
-  }
-}
-
-test "a file is shown with each phase's timing, or the first phase that differs is named" (
-  timings: Timings,
-) {
-  signals: List<List<i16>> = timings.map(_ => [8192, -32_768, 1, 32_767])
-  recording = Recording { signals, pre_trigger: 2, write_index: 1, full_scale: 50, period_ns: 200 }
-  var file = recording.file()
-  for at, said in timings {
-    name = "\"name\":\"{names[at]}\""
-    indexes = said[0].field("write_index", 1) + said[1].field("trigger_index", 3)
-    file = file.replace(name, name + indexes + said[2].field("sample_period_ns", 200))
-  }
-
-  with_server(() => {
-    admin = log_in("admin")
-    reply = add_drive(admin, "pump").post("/api/trips", file)
-    if timings.find_where(said => said.any(field => field.differs())) is some(at) {
-      expect reply.status() == 400 and reply.text_at("error") == "uneven_timing"
-      expect reply.text_at("message").starts_with("phase {names[at]}:")
-      expect listed(admin, "").is_empty()
-    } else {
-      expect reply.status() == 201
-      recording.check_views(admin, reply.text_at("id"))
-    }
+    recording.check_views(admin, upload(pump, file_saying(recording, phases)))
   })
 }

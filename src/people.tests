@@ -1,6 +1,6 @@
 import tasks
 import server/scenarios { anonymous, power_loss, start, wait }
-import ./examples { example_at, example_file, example_with_scale }
+import ./examples { example_at, example_file, example_with_fields }
 import ./scenes {
   add_drive, add_engineer, all_between, between, can_log_in, id_of, listed, log_in, people_listed,
   removable_by, remove_person, restart_with_admin, table_rows, upload, with_server,
@@ -69,7 +69,7 @@ test "an admin who has left is removed for good by a newer one, and their work c
   with_server(() => {
     (admin, admin_id) = (log_in("admin"), id_of("admin"))
     (ann, pump) = (add_engineer(admin, "ann"), add_drive(admin, "pump"))
-    trip = upload(pump, example_with_scale("50.00"))
+    trip = upload(pump, example_with_fields(`"full_scale_amps":50.00`))
 
     restart_with_admin("bea")
     (bea, bea_id) = (log_in("bea"), id_of("bea"))

@@ -12,7 +12,7 @@ import ./accounts
 import ./capture { CaptureFile }
 import ./drive_keys
 import ./drives
-import ./examples { example_with_fields, example_with_scale }
+import ./examples { example_with_fields }
 import ./peak
 import ./scenes {
   add_drive, follow, id_of, listed, log_in, people_listed, positions, removable_by, remove_person,
@@ -48,7 +48,7 @@ fn serve_as_first_release() {
 
 // It takes pump's upload of the example, whatever else the second phase says of itself.
 fn store_ignoring_phase_fields(caller: SignedIn<Text>, body: http.Body) -> http.Response {
-  file = json.decode<CaptureFile>(example_with_scale("null"))
+  file = json.decode<CaptureFile>(example_with_fields(`"full_scale_amps":null`))
   unwound = capture.unwind(file, 2) catch _ { panic("the example is sound") }
   var sent: Size = 0
   attachments.create(
@@ -77,13 +77,15 @@ fn store_ignoring_phase_fields(caller: SignedIn<Text>, body: http.Body) -> http.
 }
 
 test "a stored file that would now be refused keeps its trip, its values and its id" {
-  file = each(
-    example_with_scale("5"),
-    example_with_scale("0"),
-    example_with_scale(`"big"`),
-    example_with_scale("47.29999923706055"),
-    example_with_fields(`"write_index":1,"trigger_index":3`),
-    example_with_fields(`"write_index":"top"`),
+  file = example_with_fields(
+    each(
+      `"full_scale_amps":5`,
+      `"full_scale_amps":0`,
+      `"full_scale_amps":"big"`,
+      `"full_scale_amps":47.29999923706055`,
+      `"write_index":1,"trigger_index":3`,
+      `"write_index":"top"`,
+    )
   )
 
   with_older_server(serve_as_first_release, () => {

@@ -1,7 +1,7 @@
 import gzip
 import tasks
 import server/scenarios { anonymous, count_files_containing, set_disk_fault, wait }
-import ./examples { example_at, example_file, example_with_fields, example_with_scale }
+import ./examples { example_at, example_file, example_with_fields }
 import ./scenes { add_drive, issue_key, listed, log_in, with_server }
 
 with scenarios
@@ -73,78 +73,79 @@ test "a rejected upload stores nothing" {
   })
 }
 
-test "a phase with another full scale than the capture's is refused by name" {
-  with_server(() => {
-    admin = log_in("admin")
-    pump = add_drive(admin, "pump")
-    for own in ["5", "50.000000001"] {
-      reply = pump.post("/api/trips", example_with_scale(own))
-      expect reply.status() == 400 and reply.text_at("error") == "uneven_full_scales"
-      expect reply.text_at("message") == "phase N: its full scale differs from the capture's"
-      expect listed(admin, "").is_empty() and count_files_containing(marker) == 0
-    }
-  })
-}
-
-test "a phase's full scale has to be a valid one" {
-  with_server(() => {
-    admin = log_in("admin")
-    pump = add_drive(admin, "pump")
-    for own in ["0", `"big"`, "-50", "50.0000000001", "[50]", `5,"full_scale_amps":50`] {
-      expect pump.post("/api/trips", example_with_scale(own)).status() == 400
-      expect listed(admin, "").is_empty() and count_files_containing(marker) == 0
-    }
-  })
-}
-
-test "a phase may repeat the capture's full scale, or give null, and have unknown fields" {
-  with_server(() => {
-    admin = log_in("admin")
-    pump = add_drive(admin, "pump")
-    for own in ["50.00", "5e1", "null", `50,"gain":5`] {
-      samples = admin.get("/trips/{scenes.upload(pump, example_with_scale(own))}/samples.csv")
-      expect samples.body.lines()[3] == "2,0,16384,25,8192,12.5"
-    }
-  })
-}
-
-test "a phase with other indexes or another sample period than the capture's is refused by name" {
-  with_server(() => {
-    admin = log_in("admin")
-    pump = add_drive(admin, "pump")
-    for fields in [
+// Each has a refusal's code, its message, and fields of phase V that have to get it.
+const differences: List<(Text, Text, List<Text>)> = [
+  (
+    "uneven_full_scales",
+    "phase V: its full scale differs from the capture's",
+    [`"full_scale_amps":5`, `"full_scale_amps":50.000000001`],
+  ),
+  (
+    "uneven_timing",
+    "phase V: its indexes or sample period differ from the capture's",
+    [
       `"write_index":1,"trigger_index":3`,
       `"write_index":0`,
       `"trigger_index":3`,
       `"sample_period_ns":125000`,
-    ] {
+    ],
+  ),
+]
+
+test "a phase whose full scale or timing differs from the capture's is refused by name" {
+  (code, message, ways) = each(differences)
+  with_server(() => {
+    admin = log_in("admin")
+    pump = add_drive(admin, "pump")
+    for fields in ways {
       reply = pump.post("/api/trips", example_with_fields(fields))
-      expect reply.status() == 400 and reply.text_at("error") == "uneven_timing"
-      expect reply.text_at("message")
-        == "phase V: its indexes or sample period differ from the capture's"
+      expect reply.status() == 400 and reply.text_at("error") == code
+      expect reply.text_at("message") == message
       expect listed(admin, "").is_empty() and count_files_containing(marker) == 0
     }
   })
 }
 
-test "a phase's indexes and sample period have to be valid ones" {
+// Each of a phase's own fields has to refuse all of these.
+const bad_values: List<Text> = [
+  `"big"`,
+  `"top"`,
+  `"3"`,
+  "-1",
+  "-50",
+  "0.5",
+  "50.0000000001",
+  "[3]",
+  "[50]",
+  "true",
+  "99999999999999999999",
+]
+
+test "a phase's own full scale and timing have to be valid ones" {
+  var invalid: List<Text> = [`"full_scale_amps":0`, `"full_scale_amps":5,"full_scale_amps":50`]
+  for field in ["full_scale_amps", "write_index", "trigger_index", "sample_period_ns"] {
+    for value in bad_values { invalid.push("\"{field}\":{value}") }
+  }
+
   with_server(() => {
     admin = log_in("admin")
     pump = add_drive(admin, "pump")
-    for field in ["write_index", "trigger_index", "sample_period_ns"] {
-      for own in [`"top"`, `"3"`, "-1", "0.5", "[3]", "true", "99999999999999999999"] {
-        expect pump.post("/api/trips", example_with_fields("\"{field}\":{own}")).status() == 400
-        expect listed(admin, "").is_empty() and count_files_containing(marker) == 0
-      }
+    for fields in invalid {
+      expect pump.post("/api/trips", example_with_fields(fields)).status() == 400
+      expect listed(admin, "").is_empty() and count_files_containing(marker) == 0
     }
   })
 }
 
-test "a phase may repeat the capture's timing, or give null, and other names are ignored" {
+test "a phase may repeat the capture's full scale and timing, give null, or have unknown fields" {
   with_server(() => {
     admin = log_in("admin")
     pump = add_drive(admin, "pump")
     for fields in [
+      `"full_scale_amps":50.00`,
+      `"full_scale_amps":5e1`,
+      `"full_scale_amps":null`,
+      `"full_scale_amps":50,"gain":5`,
       `"write_index":3,"trigger_index":0,"sample_period_ns":62500`,
       `"write_index":null,"trigger_index":null,"sample_period_ns":null`,
       `"unit":"A"`,
