@@ -1,6 +1,8 @@
 import server/scenarios { Reply, anonymous }
 import ./examples { example_file }
-import ./scenes { add_drive, filled_in, hidden_fields, upload, with_server }
+import ./reading { filled_in, hidden_fields }
+import ./scenes { with_server }
+import ./users { add_drive, upload }
 
 with scenarios
 
@@ -37,7 +39,7 @@ fn form_in(asked: Reply, typed: Str) -> Text { filled_in(asked.body, "/login", t
 
 test "signing in leads to the link that was opened, even after a wrong password" {
   with_server(() => {
-    id = upload(add_drive(scenes.log_in("admin"), "pump"), example_file)
+    id = upload(add_drive(users.log_in("admin"), "pump"), example_file)
     var browser = anonymous().with_cookies()
     asked = browser.get("/trips/{id}/compare?from_ms=-0.0625&to_ms=0.0625")
     expect asked.status() == 401
@@ -139,7 +141,7 @@ test "opening a path that looks like another site, and then signing in, leads to
 
 test "a stranger gets the same form whether or not a trip or a drive exists" {
   with_server(() => {
-    id = upload(add_drive(scenes.log_in("admin"), "pump"), example_file)
+    id = upload(add_drive(users.log_in("admin"), "pump"), example_file)
     for (address, real, made_up) in [
       ("/trips/?", id, "0".repeat(id.size)),
       ("/trips/?/capture.json", id, "0".repeat(id.size)),
@@ -164,7 +166,7 @@ test "signing in leads to any page or download that asked for it, with any query
   wrong_tries: Tries,
 ) {
   with_server(() => {
-    trip = "/trips/{upload(add_drive(scenes.log_in("admin"), "pump"), example_file)}"
+    trip = "/trips/{upload(add_drive(users.log_in("admin"), "pump"), example_file)}"
     of_trip = ["", "/compare", "/samples.csv", "/capture.json"].map(view => "{trip}{view}")
     note = query.map(byte => "{Char(byte)}").join("").replace("%", "%25")
     for path in of_trip + ["/trips", "/drives", "/drives/pump/key", "/people"] {

@@ -1,10 +1,9 @@
 import json
 import server/scenarios
 import ./examples { example_file }
-import ./scenes {
-  add_drive, all_between, between, follow, issue_key, link_after, log_in, positions, table_rows,
-  upload, with_server, with_zoom_example,
-}
+import ./reading { all_between, between, link_after, positions, table_rows }
+import ./scenes { with_server, with_zoom_example }
+import ./users { add_drive, follow, issue_key, log_in, upload }
 
 test "the phases are drawn together, and their figures are side by side" with scenarios {
   with_server(() => {

@@ -1,6 +1,7 @@
 import server/scenarios
 import ./examples { example_file, zoom_file }
-import ./scenes { add_drive, log_in, upload, with_server, with_zoom_example }
+import ./scenes { with_server, with_zoom_example }
+import ./users { add_drive, log_in, upload }
 
 with scenarios
 

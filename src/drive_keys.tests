@@ -1,7 +1,9 @@
 import tasks
 import server/scenarios { Reply, TestClient, checkpoint, count_writes_containing, kill, start }
 import ./examples { example_file }
-import ./scenes { add_drive, between, drive_with_key, filled_in, issue_key, log_in, with_server }
+import ./reading { between, filled_in }
+import ./scenes { with_server }
+import ./users { add_drive, drive_with_key, issue_key, log_in }
 
 with scenarios
 

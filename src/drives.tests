@@ -1,6 +1,8 @@
 import server/scenarios { anonymous, kill, start }
 import ./examples { example_file }
-import ./scenes { add_drive, add_engineer, all_between, log_in, table_rows, upload, with_server }
+import ./reading { all_between, table_rows }
+import ./scenes { with_server }
+import ./users { add_drive, add_engineer, log_in, upload }
 
 with scenarios
 

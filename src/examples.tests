@@ -52,3 +52,7 @@ pub fn by_multiplying(level: Int, full_scale: FullScale) -> Text {
   sign = if level < 0 { "-" } else { "" }
   "{sign}{padded[..padded.size - 24]}.{padded[padded.size - 24..]}".without_trailing_zeros()
 }
+
+pub fn from_to(first: Int, last: Int) -> List<Int> {
+  List.filled_by(last - first + 1, at => first + at)
+}

@@ -5,9 +5,9 @@ import server/request_search
 import server/scenarios { anonymous, count_files_containing, kill, start }
 import server/two_worlds
 import ./examples { example_at, example_file }
-import ./scenes {
-  add_drive, add_engineer, between, issue_key, listed, log_in, upload, with_server, with_server_of,
-}
+import ./reading { between }
+import ./scenes { with_server, with_server_of }
+import ./users { add_drive, add_engineer, issue_key, listed, log_in, upload }
 
 with scenarios
 

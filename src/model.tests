@@ -5,11 +5,10 @@ import json
 import server/scenarios { TestClient }
 import ./amps { FullScale }
 import ./capture { Nanoseconds }
-import ./examples { by_multiplying }
-import ./scenes {
-  add_drive, all_between, between, from_to, link_to, issue_key, listed, log_in, table_rows, upload,
-  with_server,
-}
+import ./examples { by_multiplying, from_to }
+import ./reading { all_between, between, link_to, table_rows }
+import ./scenes { with_server }
+import ./users { add_drive, issue_key, listed, log_in, upload }
 
 with scenarios
 

@@ -1,9 +1,11 @@
 import tasks
 import server/scenarios { anonymous, power_loss, start, wait }
 import ./examples { example_at, example_file, example_with_fields }
-import ./scenes {
-  add_drive, add_engineer, all_between, between, can_log_in, id_of, listed, log_in, people_listed,
-  removable_by, remove_person, restart_with_admin, table_rows, upload, with_server,
+import ./reading { all_between, between, table_rows }
+import ./scenes { restart_with_admin, with_server }
+import ./users {
+  add_drive, add_engineer, can_log_in, id_of, listed, log_in, people_listed, removable_by,
+  remove_person, upload,
 }
 
 with scenarios

@@ -1,9 +1,10 @@
 // Adds and removes people on the real server, in any order, and compares it with a plain list.
 import server/scenarios { TestClient, move_clock }
 import ./examples { example_file }
-import ./scenes {
+import ./scenes { restart_with_admin, with_server }
+import ./users {
   add_drive, add_engineer, can_log_in, id_of, issue_key, listed, log_in, people_listed,
-  removable_by, remove_person, restart_with_admin, upload, with_server,
+  removable_by, remove_person, upload,
 }
 
 with scenarios

@@ -1,6 +1,6 @@
-import ./examples { capture_of }
 import ./capture { Nanoseconds }
-import ./scenes { all_between, between }
+import ./examples { capture_of }
+import ./reading { all_between, between }
 
 fn draw_whole(samples: List<i16>) -> Text {
   unwound = capture_of([samples])

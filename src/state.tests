@@ -5,11 +5,12 @@ import server/members
 import server/saved_state_disk
 import server/scenarios
 import server/verbs { Verbs }
-import ./examples { capture_of, file_of }
-import ./scenes { add_drive, log_in, with_server_of }
 import ./accounts
-import ./drives
 import ./drive_keys
+import ./drives
+import ./examples { capture_of, file_of }
+import ./scenes { with_server_of }
+import ./users { add_drive, log_in }
 
 // Returns the name of the rule that someone with this role would break by making the edit.
 fn broken_rule(role: Int, make_edit: fn(edit State)) -> Text? {

@@ -1,11 +1,10 @@
 import json
 import time
 import server/scenarios { move_clock, wait, write }
-import ./examples { example_at, example_file }
-import ./scenes {
-  add_drive, all_between, between, follow, from_to, id_of, issue_key, link_after, listed, log_in,
-  positions, table_rows, tick_labels, remove_person, restart_with_admin, upload, with_server,
-}
+import ./examples { example_at, example_file, from_to }
+import ./reading { all_between, between, link_after, positions, table_rows, tick_labels }
+import ./scenes { restart_with_admin, with_server }
+import ./users { add_drive, follow, id_of, issue_key, listed, log_in, remove_person, upload }
 
 with scenarios
 

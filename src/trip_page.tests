@@ -1,11 +1,10 @@
 import tasks
 import time
 import server/scenarios { power_loss, start, wait }
-import ./examples { example_at, example_file }
-import ./scenes {
-  add_drive, between, follow, from_to, link_after, listed, log_in, positions, table_rows, upload,
-  with_server, with_zoom_example,
-}
+import ./examples { example_at, example_file, from_to }
+import ./reading { between, link_after, positions, table_rows }
+import ./scenes { with_server, with_zoom_example }
+import ./users { add_drive, follow, listed, log_in, upload }
 
 with scenarios
 

@@ -14,11 +14,12 @@ import ./drive_keys
 import ./drives
 import ./examples { example_with_fields }
 import ./peak
-import ./scenes {
-  add_drive, follow, id_of, listed, log_in, people_listed, positions, removable_by, remove_person,
-  restart_with_admin, upload, with_older_server,
-}
+import ./reading { positions }
+import ./scenes { restart_with_admin, with_older_server }
 import ./state { database, Trip }
+import ./users {
+  add_drive, follow, id_of, listed, log_in, people_listed, removable_by, remove_person, upload,
+}
 
 with scenarios
 

@@ -2,7 +2,8 @@ import gzip
 import tasks
 import server/scenarios { anonymous, count_files_containing, set_disk_fault, wait }
 import ./examples { example_at, example_file, example_with_fields }
-import ./scenes { add_drive, issue_key, listed, log_in, with_server }
+import ./scenes { with_server }
+import ./users { add_drive, issue_key, listed, log_in }
 
 with scenarios
 
@@ -30,7 +31,7 @@ test "a retry with any other bytes is a second trip, and a gzipped file is refus
   with_server(() => {
     admin = log_in("admin")
     pump = add_drive(admin, "pump")
-    expect scenes.upload(pump, example_file) != scenes.upload(pump, "{example_file}\n")
+    expect users.upload(pump, example_file) != users.upload(pump, "{example_file}\n")
 
     gzipped = gzip.compress(example_file)
     for drive in [pump, pump.with_header("content-encoding", "gzip")] {
@@ -151,7 +152,7 @@ test "a phase may repeat the capture's full scale and timing, give null, or have
       `"unit":"A"`,
       `"fullScaleAmps":5,"writeIndex":1`,
     ] {
-      samples = admin.get("/trips/{scenes.upload(pump, example_with_fields(fields))}/samples.csv")
+      samples = admin.get("/trips/{users.upload(pump, example_with_fields(fields))}/samples.csv")
       expect samples.body.lines()[3] == "2,0,16384,25,8192,12.5"
     }
   })

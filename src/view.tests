@@ -1,5 +1,8 @@
 import server/scenarios { TestClient }
-import ./scenes { between, follow, from_to, link_to, positions, tick_labels, with_zoom_example }
+import ./examples { from_to }
+import ./reading { between, link_to, positions, tick_labels }
+import ./scenes { with_zoom_example }
+import ./users { follow }
 
 with scenarios
 

@@ -1,6 +1,8 @@
 import server/scenarios { anonymous }
 import ./examples { capture_of, example_file }
-import ./scenes { add_drive, between, log_in, upload, with_server, with_zoom_example }
+import ./reading { between }
+import ./scenes { with_server, with_zoom_example }
+import ./users { add_drive, log_in, upload }
 
 test "a time may be written in any way that's exact" {
   written = each("0.0625", "0.062500000000", "+.0625", "00.0625", "6.25e-2")
