@@ -3,7 +3,7 @@ import server/scenarios
 import ./examples { example_file }
 import ./reading { all_between, between, link_after, positions, table_rows }
 import ./scenes { with_server, with_zoom_example }
-import ./users { add_drive, follow, issue_key, log_in, upload }
+import ./users { add_drive, follow, log_in, upload }
 
 test "the phases are drawn together, and their figures are side by side" with scenarios {
   with_server(() => {
@@ -91,8 +91,8 @@ test "every sample counts, even where the sketch is thinned" with scenarios {
     + "[{square_wave("U", -8192)},{square_wave("V", 0)}]}"
   with_server(() => {
     admin = log_in("admin")
-    expect admin.post("/drives", "name=fan&pre_trigger=1600", :form).status() == 303
-    page = "/trips/{upload(issue_key(admin, "fan"), file)}/compare"
+    fan = add_drive(admin, "fan", pre_trigger: 1600)
+    page = "/trips/{upload(fan, file)}/compare"
     expect last_column(admin.get(page).body) == ["Mean (A)", "0", "6.25"]
     expect last_column(admin.get("{page}?from_ms=-20&to_ms=-0.0625").body)
       == ["Mean in this window (A)", "0", "6.25"]

@@ -3,14 +3,14 @@ import server/scenarios { Reply, TestClient, checkpoint, count_writes_containing
 import ./examples { example_file }
 import ./reading { between, filled_in }
 import ./scenes { with_server }
-import ./users { add_drive, drive_with_key, issue_key, log_in }
+import ./users { add_drive, drive_with_key, issue_key, log_in, register_drive }
 
 with scenarios
 
 test "a key is shown once, and is neither saved nor logged" {
   with_server(() => {
     admin = log_in("admin")
-    _ = admin.post("/drives", "name=pump&pre_trigger=2", :form)
+    register_drive(admin, "pump")
     expect admin.get("/drives/pump/key").contains("has no key")
 
     since = checkpoint()
@@ -30,7 +30,7 @@ test "a key is shown once, and is neither saved nor logged" {
 test "a key needs the admin's password and a registered drive" {
   with_server(() => {
     admin = log_in("admin")
-    _ = admin.post("/drives", "name=pump&pre_trigger=2", :form)
+    register_drive(admin, "pump")
     expect admin.post("/drives/pump/key", "password=a+wrong+guess", :form).status() == 403
     expect admin.post("/drives/fan/key", "password=admin+password", :form).status() == 404
     expect admin.get("/drives/pump/key").contains("has no key")
@@ -63,7 +63,7 @@ const fan_key = "/drives/fan/key"
 fn with_fan(scene: fn(TestClient)) {
   with_server(() => {
     admin = log_in("admin")
-    expect admin.post("/drives", "name=fan&pre_trigger=2", :form).status() == 303
+    register_drive(admin, "fan")
     scene(admin)
   })
 }

@@ -2,7 +2,7 @@ import server/scenarios { anonymous, kill, start }
 import ./examples { example_file }
 import ./reading { all_between, table_rows }
 import ./scenes { with_server }
-import ./users { add_drive, add_engineer, log_in, upload }
+import ./users { add_drive, add_engineer, log_in, register_drive, upload }
 
 with scenarios
 
@@ -36,7 +36,7 @@ test "a stranger can't register a drive" {
 test "the page shows each drive's latest setting" {
   with_server(() => {
     admin = log_in("admin")
-    _ = admin.post("/drives", "name=pump&pre_trigger=200", :form)
+    register_drive(admin, "pump", pre_trigger: 200)
     expect admin.get("/drives").body.contains(`value="200"`)
     expect admin.post("/drives/pump/pre-trigger", "pre_trigger=300", :form).status() == 303
     expect admin.get("/drives").body.contains(`value="300"`)
@@ -47,7 +47,7 @@ test "the page shows each drive's latest setting" {
 test "an engineer sees each drive's setting, but none of an admin's links or forms" {
   with_server(() => {
     admin = log_in("admin")
-    _ = add_drive(admin, "pump")
+    register_drive(admin, "pump")
     body = add_engineer(admin, "ann").get("/drives").body
     expect table_rows(body) == ["<a href='/trips?drive=pump'>pump</a>,2,"]
     expect not body.contains("Upload key")

@@ -8,7 +8,7 @@ import ./capture { Nanoseconds }
 import ./examples { by_multiplying, from_to }
 import ./reading { all_between, between, link_to, table_rows }
 import ./scenes { with_server }
-import ./users { add_drive, issue_key, listed, log_in, upload }
+import ./users { add_drive, listed, log_in, upload }
 
 with scenarios
 
@@ -317,8 +317,7 @@ fn Recording.check_trip(self, reader: TestClient, id: Str) {
 fn Recording.check(self) {
   with_server(() => {
     admin = log_in("admin")
-    expect admin.post("/drives", "name=pump&pre_trigger={@pre_trigger}", :form).status() == 303
-    id = upload(issue_key(admin, "pump"), @file())
+    id = upload(add_drive(admin, "pump", @pre_trigger), @file())
 
     link = "<a href=\"/trips/{id}\">{tripped_at}</a>"
     zoom = "<a href=\"/trips/{id}?around=trigger\">Around the trigger</a>"

@@ -2,7 +2,7 @@
 import server/scenarios { TestClient, start }
 import ./examples { zoom_file }
 import ./main
-import ./users { issue_key, log_in, upload }
+import ./users { add_drive, log_in, upload }
 
 const admin_settings: [Str; 2] = ["ADMIN_NAME=admin", "ADMIN_PASSWORD=admin password"]
 
@@ -35,7 +35,7 @@ pub fn restart_with_admin(name: Str) {
 pub fn with_zoom_example(scene: fn(TestClient, Str)) {
   with_server(() => {
     admin = log_in("admin")
-    expect admin.post("/drives", "name=pump&pre_trigger=4", :form).status() == 303
-    scene(admin, "/trips/{upload(issue_key(admin, "pump"), zoom_file)}")
+    pump = add_drive(admin, "pump", pre_trigger: 4)
+    scene(admin, "/trips/{upload(pump, zoom_file)}")
   })
 }

@@ -10,7 +10,7 @@ import ./drive_keys
 import ./drives
 import ./examples { capture_of, file_of }
 import ./scenes { with_server_of }
-import ./users { add_drive, log_in }
+import ./users { add_drive, log_in, register_drive }
 
 // Returns the name of the rule that someone with this role would break by making the edit.
 fn broken_rule(role: Int, make_edit: fn(edit State)) -> Text? {
@@ -151,7 +151,7 @@ test "one drive's key can't add a trip to another drive" with scenarios {
     admin = log_in("admin")
     (pump, fan) = (add_drive(admin, "pump"), add_drive(admin, "fan"))
     _ = add_drive(admin, "pump2")
-    expect admin.post("/drives", "name=keyless&pre_trigger=2", :form).status() == 303
+    register_drive(admin, "keyless")
 
     rule = "a trip is added with its own drive's key"
     expect pump.get("/broken-rule/pump").body == "none"

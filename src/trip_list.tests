@@ -4,7 +4,7 @@ import server/scenarios { move_clock, wait, write }
 import ./examples { example_at, example_file, from_to }
 import ./reading { all_between, between, link_after, positions, table_rows, tick_labels }
 import ./scenes { restart_with_admin, with_server }
-import ./users { add_drive, follow, id_of, issue_key, listed, log_in, remove_person, upload }
+import ./users { add_drive, follow, id_of, listed, log_in, remove_person, upload }
 
 with scenarios
 
@@ -55,8 +55,7 @@ test "the list opens a long capture around its trigger, on a small page" {
   set_time_limit(2m)
   with_server(() => {
     admin = log_in("admin")
-    _ = admin.post("/drives", "name=fan&pre_trigger=131072", :form)
-    id = upload(issue_key(admin, "fan"), long_file())
+    id = upload(add_drive(admin, "fan", pre_trigger: 131_072), long_file())
 
     // The link goes by the trip's own trigger, and not by the drive's setting today.
     expect admin.post("/drives/fan/pre-trigger", "pre_trigger=1", :form).status() == 303

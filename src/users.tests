@@ -42,9 +42,14 @@ pub fn removable_by(admin: TestClient) -> List<Text> {
   rows.map(row => copy row.cut(',').0)
 }
 
-// Registers a drive whose captures have two samples before the trigger.
-pub fn add_drive(admin: TestClient, name: Str) -> TestClient {
-  expect admin.post("/drives", "name={name}&pre_trigger=2", :form).status() == 303
+// The drive has no key yet. The default count is the one that `example_file` needs.
+pub fn register_drive(admin: TestClient, name: Str, pre_trigger: Int = 2) {
+  expect admin.post("/drives", "name={name}&pre_trigger={pre_trigger}", :form).status() == 303
+}
+
+// Registers a drive, and returns a client that has its key.
+pub fn add_drive(admin: TestClient, name: Str, pre_trigger: Int = 2) -> TestClient {
+  register_drive(admin, name, pre_trigger)
   issue_key(admin, name)
 }
 
