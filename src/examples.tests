@@ -30,6 +30,10 @@ pub const example_file = `{"tripped_at":"2027-02-03T04:05:06Z","sample_period_ns
 // The same capture, from a trip at another time.
 pub fn example_at(time: Str) -> Text { example_file.replace("2027-02-03T04:05:06Z", time) }
 
+// The example with `number` in place of its sample of 16384. A drive that sends the same bytes
+// again adds no trip, so this is how a test gets many trips from one example.
+pub fn made_distinct(example: Str, number: Int) -> Text { example.replace("16384", "{number}") }
+
 // A file whose phase V has these fields too.
 pub fn example_with_fields(fields: Str) -> Text {
   example_at("2027-01-07T08:00:00Z").replace(`"V"`, "\"V\",{fields}")

@@ -4,10 +4,10 @@ import server/access_test { Customer }
 import server/request_search
 import server/scenarios { anonymous, count_files_containing, kill, start }
 import server/two_worlds
-import ./examples { example_at, example_file }
+import ./examples { example_at, example_file, made_distinct }
 import ./reading { between }
 import ./scenes { with_server, with_server_of }
-import ./users { add_drive, add_engineer, issue_key, listed, log_in, upload }
+import ./users { add_drive, add_engineer, issue_key, listed, log_in, stored_trips, upload }
 
 with scenarios
 
@@ -115,8 +115,10 @@ test "an upload past its drive's quota stores nothing" {
     expect pump.post("/api/trips", example_file).status() == 200
     second = upload(pump, example_at("2027-02-04T04:05:06Z"))
 
-    // A phase's name is in both the raw file and the stored capture.
-    third = example_file.replace(`"V"`, `"Third"`).replace("16384", "1")
+    // A phase's name is in both the raw file and the stored capture. The shorter sample makes up
+    // for the longer name.
+    third = made_distinct(example_file, 1).replace(`"V"`, `"Third"`)
+    expect third.size == example_file.size
     expect pump.post("/api/trips", third).status() == refusal
     expect listed(admin, "") == [second, first] and count_files_containing("Third") == 0
 
@@ -143,6 +145,6 @@ test "two uploads at once can't both take the last of a quota" {
     files = [example_at("2027-02-04T04:05:06Z"), example_at("2027-02-05T04:05:06Z")]
     replies = simulate(only: [], () => tasks.map_index(2, at => pump.post("/api/trips", files[at])))
     expect replies.map(reply => reply.status()).sorted() == [201, refusal]
-    expect listed(admin, "").size == 2 and count_files_containing("write_index") == 2
+    expect stored_trips(admin).size == 2
   })
 }

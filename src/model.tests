@@ -8,7 +8,7 @@ import ./capture { Nanoseconds }
 import ./examples { by_multiplying, from_to }
 import ./reading { all_between, between, link_to, table_rows }
 import ./scenes { with_server }
-import ./users { add_drive, listed, log_in, upload }
+import ./users { add_drive, log_in, stored_trips, upload }
 
 with scenarios
 
@@ -515,7 +515,7 @@ test "the first phase that differs is named, until each has the capture's full s
           reply = pump.post("/api/trips", file_saying(recording, phases))
           expect reply.status() == 400 and reply.text_at("error") == code
           expect reply.text_at("message").starts_with("phase {names[at]}:")
-          expect listed(admin, "").is_empty()
+          expect stored_trips(admin).is_empty()
           phases[at][Int(field)] = :same
         }
       }

@@ -1,6 +1,6 @@
 // Adds and removes people on the real server, in any order, and compares it with a plain list.
 import server/scenarios { TestClient, move_clock }
-import ./examples { example_file }
+import ./examples { example_file, made_distinct }
 import ./scenes { restart_with_admin, with_server }
 import ./users {
   add_drive, add_engineer, can_log_in, id_of, issue_key, listed, log_in, people_listed,
@@ -73,7 +73,7 @@ fn Plant.take_step(edit self, step: Step) {
 
 // Whatever has happened, the drive can upload, and just those who remain can read its trips.
 fn Plant.check(edit self) {
-  @trips.push(upload(@pump, example_file.replace("16384", "{@trips.size}")))
+  @trips.push(upload(@pump, made_distinct(example_file, @trips.size)))
   for at, person in @people {
     if person.is_removed {
       expect person.session.get("/trips").status() == 401

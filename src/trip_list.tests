@@ -1,7 +1,7 @@
 import json
 import time
 import server/scenarios { move_clock, wait, write }
-import ./examples { example_at, example_file, from_to }
+import ./examples { example_at, example_file, from_to, made_distinct }
 import ./reading { all_between, between, link_after, positions, table_rows, tick_labels }
 import ./scenes { restart_with_admin, with_server }
 import ./users { add_drive, follow, id_of, listed, log_in, remove_person, upload }
@@ -152,7 +152,7 @@ test "whatever the clocks say, the list has just the trips of those days, newest
       server_clock = arrival.server_clock
       (name, drive) = if arrival.is_pump { ("pump", pump) } else { ("fan", fan) }
       tripped = "{start + 1h * arrival.drive_clock}"
-      id = upload(drive, example_at(tripped).replace("16384", "{n}"))
+      id = upload(drive, made_distinct(example_at(tripped), n))
       received = between(admin.get("/trips/{id}").body, "<dt>Received</dt><dd>", "<")
       known.append([(name, "tripped", tripped, id), (name, "received", received, id)])
     }
@@ -178,7 +178,7 @@ test "a list that takes several reads has each trip once, even if they all have 
   with_server(() => {
     admin = log_in("admin")
     pump = add_drive(admin, "pump")
-    ids = List.filled_by(rows_per_read + 1, n => upload(pump, example_file.replace("16384", "{n}")))
+    ids = List.filled_by(rows_per_read + 1, n => upload(pump, made_distinct(example_file, n)))
     expect listed(admin, "drive=pump&from=2027-02-03") == ids.reversed()
     expect listed(admin, "by=received&from=2027-03-01") == ids.reversed()
   })
@@ -190,7 +190,7 @@ test "someone who is removed while their list is loading sees no trip from after
     (admin, admin_id) = (log_in("admin"), id_of("admin"))
     name = "pump".repeat(16)  // so that one read's rows fill the connection
     pump = add_drive(admin, name)
-    for n in 0..=rows_per_read { _ = upload(pump, example_file.replace("16384", "{n}")) }
+    for n in 0..=rows_per_read { _ = upload(pump, made_distinct(example_file, n)) }
     restart_with_admin("bea")
 
     // The server's sends wait while this connection isn't read.

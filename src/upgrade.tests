@@ -6,7 +6,7 @@ import server/http { SignedIn }
 import server/members
 import server/saved_state
 import server/saved_state_disk
-import server/scenarios { count_files_containing, start }
+import server/scenarios { start }
 import server/verbs { Verbs }
 import ./accounts
 import ./capture { CaptureFile }
@@ -18,7 +18,8 @@ import ./reading { positions }
 import ./scenes { restart_with_admin, with_older_server }
 import ./state { database, Trip }
 import ./users {
-  add_drive, follow, id_of, listed, log_in, people_listed, removable_by, remove_person, upload,
+  add_drive, follow, id_of, listed, log_in, people_listed, removable_by, remove_person,
+  stored_trips, upload,
 }
 
 with scenarios
@@ -107,7 +108,7 @@ test "a stored file that would now be refused keeps its trip, its values and its
     expect fan.post("/api/trips", file).status() == 400
     expect pump.post("/api/trips", "{file} ").status() == 400
     expect listed(admin, "by=received") == [id]
-    expect listed(admin, "") == [id] and count_files_containing("write_index") == 1
+    expect stored_trips(admin) == [id]
   })
 }
 

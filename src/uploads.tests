@@ -1,14 +1,11 @@
 import gzip
 import tasks
-import server/scenarios { anonymous, count_files_containing, set_disk_fault, wait }
-import ./examples { example_at, example_file, example_with_fields }
+import server/scenarios { anonymous, set_disk_fault, wait }
+import ./examples { example_at, example_file, example_with_fields, made_distinct }
 import ./scenes { with_server }
-import ./users { add_drive, issue_key, listed, log_in }
+import ./users { add_drive, issue_key, listed, log_in, stored_trips }
 
 with scenarios
-
-// Only the raw file has this in it.
-const marker = "write_index"
 
 test "a file that's sent again is the same trip, unless another drive sends it" {
   with_server(() => {
@@ -20,10 +17,10 @@ test "a file that's sent again is the same trip, unless another drive sends it" 
     _ = admin.post("/drives/pump/pre-trigger", "pre_trigger=1", :form)
     again = pump.post("/api/trips", example_file)
     expect again.status() == 200 and again.text_at("id") == first.text_at("id")
-    expect count_files_containing(marker) == 1
+    expect stored_trips(admin).size == 1
 
     expect fan.post("/api/trips", example_file).status() == 201
-    expect count_files_containing(marker) == 2
+    expect stored_trips(admin).size == 2
   })
 }
 
@@ -69,7 +66,7 @@ test "a rejected upload stores nothing" {
     for (part, replacement, word) in spoilers {
       reply = pump.post("/api/trips", example_file.replace(part, replacement))
       expect reply.status() == 400 and reply.contains(word)
-      expect listed(admin, "").is_empty() and count_files_containing(marker) == 0
+      expect stored_trips(admin).is_empty()
     }
   })
 }
@@ -102,7 +99,7 @@ test "a phase whose full scale or timing differs from the capture's is refused b
       reply = pump.post("/api/trips", example_with_fields(fields))
       expect reply.status() == 400 and reply.text_at("error") == code
       expect reply.text_at("message") == message
-      expect listed(admin, "").is_empty() and count_files_containing(marker) == 0
+      expect stored_trips(admin).is_empty()
     }
   })
 }
@@ -133,7 +130,7 @@ test "a phase's own full scale and timing have to be valid ones" {
     pump = add_drive(admin, "pump")
     for fields in invalid {
       expect pump.post("/api/trips", example_with_fields(fields)).status() == 400
-      expect listed(admin, "").is_empty() and count_files_containing(marker) == 0
+      expect stored_trips(admin).is_empty()
     }
   })
 }
@@ -179,10 +176,11 @@ fn example_nested(levels: Int) -> Text {
 
 test "a file may nest 10,000 levels deep, and no more" {
   with_server(() => {
-    pump = add_drive(log_in("admin"), "pump")
+    admin = log_in("admin")
+    pump = add_drive(admin, "pump")
     refused = pump.post("/api/trips", example_nested(10_001))
     expect refused.status() == 400 and refused.text_at("error") == "too_deep"
-    expect count_files_containing(marker) == 0
+    expect stored_trips(admin).is_empty()
     expect pump.post("/api/trips", example_nested(10_000)).status() == 201
   })
 }
@@ -192,7 +190,7 @@ test "a file over 16 MiB stores nothing" {
     admin = log_in("admin")
     reply = add_drive(admin, "pump").post("/api/trips", example_file.pad_end(16 * 1024 * 1024 + 1))
     expect reply.status() == 413
-    expect listed(admin, "").is_empty() and count_files_containing(marker) == 0
+    expect stored_trips(admin).is_empty()
   })
 }
 
@@ -203,7 +201,7 @@ test "an upload that a full disk rejects stores nothing, and can be sent again" 
     set_disk_fault(:full)
     expect pump.post("/api/trips", example_file).status() == 507
     set_disk_fault(:ok)
-    expect listed(admin, "").is_empty() and count_files_containing(marker) == 0
+    expect stored_trips(admin).is_empty()
     expect pump.post("/api/trips", example_file).status() == 201
   })
 }
@@ -229,7 +227,7 @@ test "only a drive's current key can upload" {
     expect current.post("/api/trips", example_file).status() == 201
     _ = admin.post("/drives/pump/key/revoke", "", :form)
     expect current.post("/api/trips", example_at("2027-02-04T00:00:00Z")).status() == 401
-    expect count_files_containing(marker) == 1
+    expect stored_trips(admin).size == 1
   })
 }
 
@@ -240,7 +238,7 @@ test "a file that's sent twice at once is stored once" {
     replies =
       simulate(only: [], () => tasks.map_index(2, _ => pump.post("/api/trips", example_file)))
     expect replies.map(reply => reply.status()).sorted() == [200, 201]
-    expect listed(admin, "").size == 1 and count_files_containing(marker) == 1
+    expect stored_trips(admin).size == 1
   })
 }
 
@@ -259,7 +257,7 @@ test "an upload on a slow link gets through, unless its key is revoked meanwhile
     )
 
     expect reply.status() == 401
-    expect listed(admin, "").size == 1 and count_files_containing(marker) == 1
+    expect stored_trips(admin).size == 1
   })
 }
 
@@ -269,7 +267,7 @@ test "a whole file is stored even if the server is busy and its drive hangs up" 
     admin = log_in("admin")
     hasty = add_drive(admin, "pump").with_timeout(1s)
     set_disk_fault(:slow(1s))
-    _ = tasks.map_index(600, n => hasty.post("/api/trips", example_file.replace("16384", "{n}")))
+    _ = tasks.map_index(600, n => hasty.post("/api/trips", made_distinct(example_file, n)))
     set_disk_fault(:ok)
     wait(1m)
     expect listed(admin, "").size == 600
@@ -286,7 +284,7 @@ fn check_stored_or_refused(contents: [u8]) {
       expect admin.get("/trips/{id}/capture.json").bytes() == contents
     } else {
       expect reply.status() == 400
-      expect listed(admin, "").is_empty() and count_files_containing(marker) == 0
+      expect stored_trips(admin).is_empty()
     }
   })
 }

@@ -1,6 +1,8 @@
 // Helpers that act as the server's users in a scene: its admins, engineers and drives. Each
 // person's password is their name, a space and "password".
-import server/scenarios { Reply, TestClient, anonymous, as_user, checkpoint }
+import server/scenarios {
+  Reply, TestClient, anonymous, as_user, checkpoint, count_files_containing,
+}
 import ./reading { all_between, between, link_to, table_rows }
 
 pub fn log_in(name: Str) -> TestClient {
@@ -75,6 +77,15 @@ pub fn listed(client: TestClient, query: Str) -> List<Text> {
   reply = client.get("/trips?{query}")
   expect reply.status() == 200 and reply.body.ends_with("</main>")
   all_between(reply.body, `<tr><td><a href="/trips/`, `"`)
+}
+
+// The ids of all the trips in the list. It also checks that the disk has one raw file for each and
+// no other, so an empty list means that nothing was stored.
+pub fn stored_trips(reader: TestClient) -> List<Text> {
+  only_in_a_raw_file = "write_index"
+  ids = listed(reader, "")
+  expect count_files_containing(only_in_a_raw_file) == ids.size
+  ids
 }
 
 // Opens the link with this label, and returns the reply's body.
