@@ -5,11 +5,8 @@ import server/members
 import server/saved_state_disk
 import server/scenarios
 import server/verbs { Verbs }
-import ./accounts
-import ./drive_keys
-import ./drives
 import ./examples { capture_of, file_of }
-import ./scenes { with_server_of }
+import ./scenes { serve_stand_in, with_server_of }
 import ./users { add_drive, log_in, register_drive }
 
 // Returns the name of the rule that someone with this role would break by making the edit.
@@ -110,28 +107,16 @@ test "not even an admin can remove a drive" {
   expect broken_rule(admin_role, state => state.drives.remove("fan")) == "a drive is never removed"
 }
 
-// Only a server can issue keys, so this one has the real routes for that, and one that says which
-// rule its caller would break by adding a trip to any drive.
+// Only a server can issue keys, so this test needs one. Its route says which rule the caller would
+// break by adding a trip to any drive.
 fn serve_with_rule_route() {
   options = saved_state.Options { members: members.Options { token_transport: :cookie } }
   with saved_state.Store = saved_state_disk.open(database, options) {
-    members.add_admin_from_env("ADMIN_NAME", "ADMIN_PASSWORD", database, role: admin_role)
-    http.serve(
-      "127.0.0.1",
-      scenarios.port,
-      http.Config { staff_role: admin_role },
-      request => members.identify_caller(request, database.members()),
-      http.coded_errors,
-      router => {
-        accounts.add_routes(edit router)
-        drives.add_routes(edit router)
-        drive_keys.add_routes(edit router)
-        router.with(http.Options { caller_kinds: ["_", "team_key"] }, group => {
-          group.read("GET /broken-rule/:drive", try_adding_trip)
-        })
-      },
-      store: database.upkeep(),
-    )
+    serve_stand_in(admin_role, router => {
+      router.with(http.Options { caller_kinds: ["_", "team_key"] }, group => {
+        group.read("GET /broken-rule/:drive", try_adding_trip)
+      })
+    })
   }
 }
 

@@ -8,14 +8,11 @@ import server/saved_state
 import server/saved_state_disk
 import server/scenarios { start }
 import server/verbs { Verbs }
-import ./accounts
 import ./capture { CaptureFile }
-import ./drive_keys
-import ./drives
 import ./examples { example_with_fields }
 import ./peak
 import ./reading { positions }
-import ./scenes { restart_with_admin, with_older_server }
+import ./scenes { restart_with_admin, serve_stand_in, with_older_server }
 import ./state { database, Trip }
 import ./users {
   add_drive, follow, id_of, listed, log_in, people_listed, removable_by, remove_person,
@@ -24,27 +21,15 @@ import ./users {
 
 with scenarios
 
-// This saves what that release did, though it has just the routes that these tests need.
+// This saves what that release did, so its options and its admins' role mustn't come from `main`.
 fn serve_as_first_release() {
   options = saved_state.Options { members: members.Options { token_transport: :cookie } }
   with saved_state.Store = saved_state_disk.open(database, options) {
-    members.add_admin_from_env("ADMIN_NAME", "ADMIN_PASSWORD", database, role: 1)
-    http.serve(
-      "127.0.0.1",
-      scenarios.port,
-      http.Config { staff_role: 1 },
-      request => members.identify_caller(request, database.members()),
-      http.coded_errors,
-      router => {
-        accounts.add_routes(edit router)
-        drives.add_routes(edit router)
-        drive_keys.add_routes(edit router)
-        router.with(http.Options { caller_kinds: ["team_key"] }, group => {
-          group.write("POST /api/trips", store_ignoring_phase_fields)
-        })
-      },
-      store: database.upkeep(),
-    )
+    serve_stand_in(admin_role: 1, router => {
+      router.with(http.Options { caller_kinds: ["team_key"] }, group => {
+        group.write("POST /api/trips", store_ignoring_phase_fields)
+      })
+    })
   }
 }
 
