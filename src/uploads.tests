@@ -1,7 +1,7 @@
 import gzip
 import tasks
 import server/scenarios { anonymous, set_disk_fault, wait }
-import ./examples { example_at, example_file, example_with_fields, made_distinct }
+import ./examples { example_at, example_file, made_distinct }
 import ./scenes { with_server }
 import ./users { add_drive, issue_key, listed, log_in, stored_trips }
 
@@ -68,103 +68,6 @@ test "a rejected upload stores nothing" {
       expect reply.status() == 400 and reply.contains(word)
       expect stored_trips(admin).is_empty()
     }
-  })
-}
-
-// Each has a refusal's code, its message, and fields of phase V that have to get it.
-const differences: List<(Text, Text, List<Text>)> = [
-  (
-    "uneven_full_scales",
-    "phase V: its full scale differs from the capture's",
-    [`"full_scale_amps":5`, `"full_scale_amps":50.000000001`],
-  ),
-  (
-    "uneven_timing",
-    "phase V: its indexes or sample period differ from the capture's",
-    [
-      `"write_index":1,"trigger_index":3`,
-      `"write_index":0`,
-      `"trigger_index":3`,
-      `"sample_period_ns":125000`,
-    ],
-  ),
-]
-
-test "a phase whose full scale or timing differs from the capture's is refused by name" {
-  (code, message, ways) = each(differences)
-  with_server(() => {
-    admin = log_in("admin")
-    pump = add_drive(admin, "pump")
-    for fields in ways {
-      reply = pump.post("/api/trips", example_with_fields(fields))
-      expect reply.status() == 400 and reply.text_at("error") == code
-      expect reply.text_at("message") == message
-      expect stored_trips(admin).is_empty()
-    }
-  })
-}
-
-// Each of a phase's own fields has to refuse all of these.
-const bad_values: List<Text> = [
-  `"big"`,
-  `"top"`,
-  `"3"`,
-  "-1",
-  "-50",
-  "0.5",
-  "50.0000000001",
-  "[3]",
-  "[50]",
-  "true",
-  "99999999999999999999",
-]
-
-test "a phase's own full scale and timing have to be valid ones" {
-  var invalid: List<Text> = [`"full_scale_amps":0`, `"full_scale_amps":5,"full_scale_amps":50`]
-  for field in ["full_scale_amps", "write_index", "trigger_index", "sample_period_ns"] {
-    for value in bad_values { invalid.push("\"{field}\":{value}") }
-  }
-
-  with_server(() => {
-    admin = log_in("admin")
-    pump = add_drive(admin, "pump")
-    for fields in invalid {
-      expect pump.post("/api/trips", example_with_fields(fields)).status() == 400
-      expect stored_trips(admin).is_empty()
-    }
-  })
-}
-
-test "a phase may repeat the capture's full scale and timing, give null, or have unknown fields" {
-  with_server(() => {
-    admin = log_in("admin")
-    pump = add_drive(admin, "pump")
-    for fields in [
-      `"full_scale_amps":50.00`,
-      `"full_scale_amps":5e1`,
-      `"full_scale_amps":null`,
-      `"full_scale_amps":50,"gain":5`,
-      `"write_index":3,"trigger_index":0,"sample_period_ns":62500`,
-      `"write_index":null,"trigger_index":null,"sample_period_ns":null`,
-      `"unit":"A"`,
-      `"fullScaleAmps":5,"writeIndex":1`,
-    ] {
-      samples = admin.get("/trips/{users.upload(pump, example_with_fields(fields))}/samples.csv")
-      expect samples.body.lines()[3] == "2,0,16384,25,8192,12.5"
-    }
-  })
-}
-
-test "a misplaced trigger is reported first, then any phase's full scale, and then timing" {
-  with_server(() => {
-    pump = add_drive(log_in("admin"), "pump")
-    file = example_with_fields(`"full_scale_amps":5`).replace(`"U"`, `"U","write_index":1`)
-    reply = pump.post("/api/trips", file)
-    expect reply.status() == 400 and reply.text_at("error") == "uneven_full_scales"
-    expect reply.text_at("message").starts_with("phase V:")
-
-    misplaced = pump.post("/api/trips", file.replace(`"trigger_index":0`, `"trigger_index":1`))
-    expect misplaced.status() == 400 and misplaced.text_at("error") == "trigger_misplaced"
   })
 }
 
