@@ -51,7 +51,7 @@ test "signing in leads to the link that was opened, even after a wrong password"
   })
 }
 
-test "so it does if the form with the wrong password arrives slowly" {
+test "signing in leads to the link that was opened, even if a wrong password arrives slowly" {
   with_server(() => {
     slow = anonymous().with_slow_body(5s)
     refused = slow.post("/login", form_in(anonymous().get("/drives"), wrong), :form)
@@ -59,7 +59,7 @@ test "so it does if the form with the wrong password arrives slowly" {
   })
 }
 
-test "any other sign-in leads to the list" {
+test "a sign-in that no page or download asked for leads to the list" {
   with_server(() => {
     var browser = anonymous().with_cookies()
     for asked in [
@@ -122,7 +122,7 @@ test "a form that names another site leads to the list" {
   })
 }
 
-test "so does one with a control character, which no redirect can carry" {
+test "a form whose address has a control character, which no redirect can carry, leads to the list" {
   with_server(() => {
     for text in ["/\u{7f}", "/\u{0}", "/trips\r\nset-cookie: a=b"] {
       expect location_with(text, false) == "/" and location_with(text, true) == "/"

@@ -27,6 +27,15 @@ pub const example_file = `{"tripped_at":"2027-02-03T04:05:06Z","sample_period_ns
   + `"full_scale_amps":50,"write_index":3,"trigger_index":0,"phases":[`
   + `{"name":"U","samples":[16384,-32768,32767,0,1]},{"name":"V","samples":[8192,2,-1,-8192,0]}]}`
 
+// The rows of its table.
+pub const example_rows: List<Text> = [
+  "0,-0.125,0,0,-8192,-12.5",
+  "1,-0.0625,1,0.00152587890625,0,0",
+  "2,0,16384,25,8192,12.5",
+  "3,0.0625,-32768,-50,2,0.0030517578125",
+  "4,0.125,32767,49.99847412109375,-1,-0.00152587890625",
+]
+
 // The same capture, from a trip at another time.
 pub fn example_at(time: Str) -> Text { example_file.replace("2027-02-03T04:05:06Z", time) }
 

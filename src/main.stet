@@ -69,15 +69,15 @@ fn error_response(request: http.Request, failure: error.Error) -> http.Response 
   layout.error_page(request, failure)
 }
 
-const store_options = saved_state.Options {
+pub const store_options = saved_state.Options {
   members: members.Options { token_transport: :cookie },
   files: attachments.Options { max_bytes_per_owner: 16 << 30 },  // for each drive
 }
 
 fn main() { serve(store_options) }
 
-// Tests pass smaller quotas.
-fn serve(options: saved_state.Options) {
+// quotas.tests passes smaller quotas.
+pub fn serve(options: saved_state.Options) {
   system.private_file_modes()  // so that this machine's other users can't read what it saves
   host = settings.host("HOST") else "127.0.0.1"
   port = settings.port("PORT") else 8080

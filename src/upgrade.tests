@@ -97,7 +97,7 @@ test "a stored file that would now be refused keeps its trip, its values and its
   })
 }
 
-test "that release's admins can't remove each other, but a new one can remove them" {
+test "the first release's admins can't remove each other, but a new one can remove them" {
   with_older_server(serve_as_first_release, () => {
     restart_with_admin("bea")
     start(["RELEASE=current"])

@@ -1,7 +1,8 @@
 import gzip
 import tasks
-import server/scenarios { anonymous, set_disk_fault, wait }
-import ./examples { example_at, example_file, made_distinct }
+import server/scenarios { anonymous, power_loss, set_disk_fault, start, wait }
+import ./examples { example_at, example_file, example_rows, made_distinct }
+import ./reading { table_rows }
 import ./scenes { with_server }
 import ./users { add_drive, issue_key, listed, log_in, stored_trips }
 
@@ -177,6 +178,35 @@ test "a whole file is stored even if the server is busy and its drive hangs up" 
   })
 }
 
+// This runs many times, with a crash, a power loss, a full disk or a failed sync at each write.
+test "whatever fails, an accepted trip is kept whole, and a retry doesn't store it twice" {
+  set_time_limit(5m)
+  with_server(() => {
+    admin = log_in("admin")
+    pump = add_drive(admin, "pump")
+    files = [example_at("2027-02-04T00:00:00Z"), example_at("2027-02-03T00:00:00Z")]
+    replies = simulate(() => tasks.map_index(2, at => pump.post("/api/trips", files[at])))
+
+    saved = listed(admin, "")
+    for reply in replies {
+      if reply.end is :status(201) { expect saved.has(reply.text_at("id")) }
+    }
+
+    // Only an upload whose outcome the drive wasn't told may or may not have been stored.
+    rejected = replies.count(reply => reply.end is :status(400..=499 | 507))
+    expect saved.size <= 2 - rejected
+
+    ids = files.map(file => pump.post("/api/trips", file).text_at("id"))
+    power_loss()
+    start([])
+    expect listed(admin, "") == ids
+    for at, id in ids {
+      expect table_rows(admin.get("/trips/{id}").body) == example_rows
+      expect admin.get("/trips/{id}/capture.json").body == files[at]
+    }
+  })
+}
+
 fn check_stored_or_refused(contents: [u8]) {
   with_server(() => {
     admin = log_in("admin")
@@ -196,7 +226,10 @@ test "any file is stored and shown, or else gets 400 and stores nothing" (file: 
   check_stored_or_refused(json.encode(file).bytes)
 }
 
-test "so is a real file with any one of its bytes changed" (at: u8, byte: u8) {
+test "a real file with any one byte changed is stored and shown, or else gets 400" (
+  at: u8,
+  byte: u8,
+) {
   var contents = copy example_file.bytes
   contents[at % contents.size] = byte
   check_stored_or_refused(contents)
