@@ -4,6 +4,7 @@ import markup
 import server/http { Request, Response }
 import server/page
 import ./destination
+import ./explanation
 
 const style: Html = embed "style.html"
 
@@ -55,22 +56,5 @@ pub fn error_page(request: Request, failure: error.Error) -> Response {
     return sign_in_page(401, "Please sign in.", destination.asked_for(request))
   }
 
-  respond("That didn't work", "<p>{explanation(failure)}</p>", failure.status)
-}
-
-fn explanation(failure: error.Error) -> Text {
-  // This message has exact times, which an error can only carry as a sentence's values.
-  if failure.code == "empty_window" and failure.sentence() is some((template, values)) {
-    var sentence = copy template
-    for (name, value) in values { sentence = sentence.replace("\{{name}}", value) }
-    return sentence
-  }
-
-  // The library's errors about accounts have only a code, such as "taken".
-  match failure.server_kind() {
-    :name_taken => "Someone already has that name."
-    :bad_name | :name_size => "A name has to have 1 to 64 visible characters."
-    :bad_password => "That isn't your password."
-    else => failure.public_message()
-  }
+  respond("That didn't work", "<p>{explanation.of(failure)}</p>", failure.status)
 }

@@ -2,6 +2,7 @@
 import error
 import server/http
 import ./capture { Capture, Milliseconds }
+import ./explanation
 import ./window { Time, Window }
 
 pub data WindowQuery {
@@ -23,12 +24,15 @@ pub fn WindowQuery.window_of(self, unwound: Capture) -> Window {
     return window.around(unwound, unwound.pre_trigger)
   }
 
-  window.between(unwound, from, to)
-    else fail error.with_sentence(
-      error.bad_request("the window has no sample", code: "empty_window"),
-      `That window has no sample. The capture runs from {first} ms to {last} ms.`,
-      [("first", unwound.offset_text(0)), ("last", unwound.offset_text(unwound.length - 1))],
-    )
+  window.between(unwound, from, to) else fail empty_window(unwound)
+}
+
+fn empty_window(unwound: Capture) -> error.Error {
+  (first, last) = (unwound.offset_text(0), unwound.offset_text(unwound.length - 1))
+  explanation.attach(
+    error.bad_request("the window has no sample", code: "empty_window"),
+    "That window has no sample. The capture runs from {first} ms to {last} ms.",
+  )
 }
 
 fn read_time(name: Literal, given: Text?) -> Time? {
