@@ -17,8 +17,12 @@ pub fn add_routes(edit router: http.Router<Text>) {
   router.with(members.slow, group => group.write("POST /drives/:name/key", issue))
 }
 
+// A form needs a mark even if its drive has no key, since a post without one is taken for a
+// script's, and replaces whichever key there is. No key has this as its id.
+const no_key = "none"
+
 // How a form names the key that the drive had when the form was shown.
-fn mark_of(key: api_keys.Key?) -> Text { key?.id else "none" }
+fn mark_of(key: api_keys.Key?) -> Text { key?.id else no_key }
 
 fn show(_: Staff<Text>, name: DriveName) -> Response {
   if not database.state().drives.has(name) { fail error.not_found() }
@@ -46,10 +50,21 @@ fn show(_: Staff<Text>, name: DriveName) -> Response {
   )
 }
 
-// A key outlasts the session that made it, so this always asks for the admin's password.
+// The library makes the new key before the form can be checked. Only a failure takes that key back,
+// and only an Error can get out of its change.
+const outdated_form = error.conflict(code: "key_changed")
+
 fn issue(admin: Staff<Text>, request: Request, name: DriveName) -> Response {
-  // A script sends only the password, and replaces whichever key there is.
-  replaces = hidden_field.value_in(request, "replaces")
+  replace_key(admin, request, name) catch failure {
+    if failure.code != outdated_form.code { fail failure }
+    key_changed_page(name)
+  }
+}
+
+// Returns the page with the new key. A key outlasts the session that made it, so this always asks
+// for the admin's password.
+fn replace_key(admin: Staff<Text>, request: Request, name: DriveName) -> Response {
+  mark = hidden_field.value_in(request, "replaces")
   api_keys.create(
     request,
     http.caller_of_staff(admin),
@@ -57,30 +72,32 @@ fn issue(admin: Staff<Text>, request: Request, name: DriveName) -> Response {
     label: name,
     database,
     password_grace: 0s,
-    (state, tx, key) => {
+    (state, tx, new_key) => {
       if not state.drives.has(name) { fail error.not_found() }
-      earlier = api_keys.list(tx.members, :team(name)).filter(other => other.id != key.id)
-      if replaces is some(shown) and shown != mark_of(earlier.first()) {
-        fail error.conflict(code: "key_changed")  // This takes back the new key too.
-      }
-
-      for other in earlier { api_keys.revoke(edit tx, :team(name), other.id) }
-
-      // The library puts the key in this element.
-      layout.respond(
-        "New key for {name}",
-        """
-          <p>Give this key to the drive now, since it won't be shown again.</p>
-          <p><output id="key"></output></p>
-          """,
-      )
+      earlier = api_keys.list(tx.members, :team(name)).filter(key => key.id != new_key.id)
+      if is_outdated(mark, earlier.first()) { fail outdated_form }
+      for key in earlier { api_keys.revoke(edit tx, :team(name), key.id) }
+      new_key_page(name)
     },
     rights: :team(name),
     prefix: "drive_",
-  ) catch failure {
-    if failure.code != "key_changed" { fail failure }
-    key_changed_page(name)
-  }
+  )
+}
+
+// A script sends only the password, so its post has no mark and is never outdated.
+fn is_outdated(mark: Text?, current: api_keys.Key?) -> Bool {
+  mark is some(sent) and sent != mark_of(current)
+}
+
+// The library puts the key in the <output>.
+fn new_key_page(name: DriveName) -> Response {
+  layout.respond(
+    "New key for {name}",
+    """
+      <p>Give this key to the drive now, since it won't be shown again.</p>
+      <p><output id="key"></output></p>
+      """,
+  )
 }
 
 fn key_changed_page(name: DriveName) -> Response {
