@@ -33,35 +33,51 @@ pub fn add_routes(edit router: http.Router<Text>) {
 
 data Receipt is Json { id: Text }
 
+// Each case has the trip's id.
+type Outcome = added(Text) | repeated(Text)
+
 fn upload(caller: SignedIn<Text>, body: http.Body) -> Response {
   team = api_keys.team_of(database.members(), caller) else fail error.new(401, code: "key_revoked")
-  drive = DriveName.of(team) else panic("keys are only issued for drives")
-  file = read_file(body.bytes) catch unreadable {
-    // A drive may be repeating a file that was stored when the limits were looser.
-    key = (drive, codec.hex(sha256.sha256(body.bytes)))
-    (id, _) = database.state().trips.find(it => it.drive_and_hash, key) else fail unreadable
-    return http.json_of(200, Receipt { id })
+  drive_name = DriveName.of(team) else panic("keys are only issued for drives")
+  match receive(caller, drive_name, body.bytes) {
+    :added(id) => http.json_of(201, Receipt { id })
+    :repeated(id) => http.json_of(200, Receipt { id })
+  }
+}
+
+// A file that the drive has already stored is a repeat, even one that can't be read any more
+// because the limits were looser then.
+fn receive(caller: SignedIn<Text>, drive_name: DriveName, contents: [u8]) -> Outcome {
+  parsed = parse(contents) catch unreadable {
+    return find_repeat(database.state(), drive_name, hash_of(contents)) else fail unreadable
   }
 
   // If the change fails, or doesn't put the raw file in a row, the library deletes that file.
   var sent: Size = 0
   attachments.create(
     caller,
-    owner: drive,
+    owner: drive_name,
     database.upload_folder(),
     max_file_bytes,
-    () => streams.next_from(body.bytes, edit sent),
+    () => streams.next_from(contents, edit sent),
     database,
-    (state, tx, raw) => match add_trip(edit state, edit tx, drive, file, raw) {
-      :added(id) => http.json_of(201, Receipt { id })
-      :repeated(id) => http.json_of(200, Receipt { id })
-    },
+    (state, tx, raw) => add_trip(edit state, edit tx, drive_name, parsed, raw),
   )
 }
 
+// Returns none unless this drive has a trip whose raw file has this hash.
+fn find_repeat(state: State, drive_name: DriveName, hash: Text) -> Outcome? {
+  (id, _) = try state.trips.find(it => it.drive_and_hash, (drive_name, hash))
+  :repeated(id)
+}
+
+// The hash that the library would give this file as it wrote it. An unreadable file is never
+// written, so that refusing one costs no write and needs no room on the disk.
+fn hash_of(contents: [u8]) -> Text { codec.hex(sha256.sha256(contents)) }
+
 // As a handler's input, a bad file would be searched for all of its problems. That takes up to six
 // times as long, and the reply only names the first.
-fn read_file(contents: [u8]) -> CaptureFile {
+fn parse(contents: [u8]) -> CaptureFile {
   if nesting.depth(contents) > max_depth {
     fail error.bad_request("a file nests at most {max_depth} levels deep", code: "too_deep")
   }
@@ -71,66 +87,63 @@ fn read_file(contents: [u8]) -> CaptureFile {
   }
 }
 
-// Each case has the trip's id.
-type Outcome = added(Text) | repeated(Text)
-
 fn add_trip(
   edit state: State,
   edit tx: Tx,
-  drive: DriveName,
-  file: CaptureFile,
+  drive_name: DriveName,
+  parsed: CaptureFile,
   raw: attachments.File,
 ) -> Outcome {
   // A new trip has what the drive sent, unwound at that drive's pre-trigger count.
   claim if succeeds and result is :added(id) {
     (old state.trips).row(id) is none
       and state.trips.row(id) is some(trip)
-      and trip.drive == drive
-      and trip.tripped_at == file.tripped_at
+      and trip.drive == drive_name
+      and trip.tripped_at == parsed.tripped_at
       and identical(trip.file, raw)
   }
 
   claim if succeeds and result is :added(id) {
-    state.drives.row(drive) is some(setting)
+    state.drives.row(drive_name) is some(drive)
       and state.captures.row(id) is some(stored)
-      and identical(stored, capture.unwind(file, setting.pre_trigger))
+      and identical(stored, capture.unwind(parsed, drive.pre_trigger))
   }
 
   // A file is taken for a repeat if this drive already has a trip with its hash, and only then.
   claim if succeeds and result is :added(_) {
     every id: Text {
       if (old state.trips).row(id) is some(trip) {
-        trip.drive != drive or trip.file.sha256 != raw.sha256
+        trip.drive != drive_name or trip.file.sha256 != raw.sha256
       }
     }
   }
 
   claim if succeeds and result is :repeated(id) {
-    state.trips.row(id) is some(trip) and trip.drive == drive and trip.file.sha256 == raw.sha256
+    state.trips.row(id) is some(trip)
+      and trip.drive == drive_name
+      and trip.file.sha256 == raw.sha256
   }
 
   claim if fails or result is :repeated(_) { identical(state, old state) }
 
   // A sound file from the drive's own key is never refused here.
-  claim if has_key(old tx, drive) and (old state.drives).row(drive) is some(setting) {
-    if capture.is_sound(file, setting.pre_trigger) { succeeds }
+  claim if has_key(old tx, drive_name) and (old state.drives).row(drive_name) is some(drive) {
+    if capture.is_sound(parsed, drive.pre_trigger) { succeeds }
   }
 
-  // `drive` was looked up before this change began.
-  if not has_key(tx, drive) { fail error.new(401, code: "key_revoked") }
+  // The key may have been revoked since its drive was looked up.
+  if not has_key(tx, drive_name) { fail error.new(401, code: "key_revoked") }
 
   // A drive that got no reply sends the same file again. This comes before the file is checked,
-  // since the drive's setting may have changed meanwhile.
-  if state.trips.find(it => it.drive_and_hash, (drive, raw.sha256)) is some((id, _)) {
-    return :repeated(id)
-  }
+  // since the drive's pre-trigger count may have changed meanwhile.
+  if find_repeat(state, drive_name, raw.sha256) is some(repeat) { return repeat }
 
-  settings = state.drives.get(drive) else panic("a drive is never removed")
-  unwound = capture.unwind(file, settings.pre_trigger) catch flaw { fail refusal(flaw) }
+  drive = state.drives.get(drive_name) else panic("a drive is never removed")
+  unwound = capture.unwind(parsed, drive.pre_trigger) catch flaw { fail refusal(flaw) }
   id = tx.new_id()
   trip = Trip {
-    drive,
-    tripped_at: file.tripped_at,
+    drive: drive_name,
+    tripped_at: parsed.tripped_at,
     received_at: tx.now,
     length: unwound.length,
     full_scale: unwound.full_scale,
