@@ -8,7 +8,6 @@ import ./layout
 import ./mean
 import ./peak
 import ./sketch
-import ./state { database }
 import ./view { View }
 import ./window { Window }
 import ./window_query { WindowQuery }
@@ -16,25 +15,23 @@ import ./window_query { WindowQuery }
 pub fn add_routes(edit router: http.Router<Text>) { router.read("GET /trips/:id/compare", compare) }
 
 fn compare(_: SignedIn<Text>, request: Request, id: Str, query: WindowQuery) -> Response {
-  (trip, unwound) = database.read(request, state => state.trip_with_capture(id))
-  shown = query.window_of(unwound)
-  view = View { page: :comparison, id, unwound, shown }
+  view = View.open(:comparison, request, id, query)
   summary: Html = if view.is_whole() { "" } else { "<dl>{view.summary()}</dl>" }
   within = view.qualifier()
-  every_phase = List.filled_by(unwound.phases.size, at => Int(at))
+  every_phase = List.filled_by(view.unwound.phases.size, at => Int(at))
   layout.respond(
-    "Phases of {trip.drive} at {trip.tripped_at}",
+    "Phases of {view.trip.drive} at {view.trip.tripped_at}",
     """
       <p><a href="{view.address_of(:trip_page)}">Back to the trip</a></p>
       {summary}
       {view.controls()}
       {view.legend()}
-      {sketch.draw(unwound, shown, every_phase)}
+      {sketch.draw(view.unwound, view.shown, every_phase)}
       <table>
       <thead><tr><th>Phase</th><th>Peak{within} (A)</th><th>Time of peak{within} (ms)</th>
       <th>Lowest{within} (A)</th><th>Highest{within} (A)</th><th>At the trigger (A)</th>
       <th>Mean{within} (A)</th></tr></thead>
-      <tbody>{every_phase.map(at => row(unwound, shown, at))}</tbody>
+      <tbody>{every_phase.map(at => row(view.unwound, view.shown, at))}</tbody>
       </table>
       """,
   )

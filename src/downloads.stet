@@ -8,6 +8,7 @@ import server/verbs { Verbs }
 import ./amps
 import ./capture { Capture }
 import ./state { database }
+import ./view { View }
 import ./window_query { WindowQuery }
 
 pub fn add_routes(edit router: http.Router<Text>) {
@@ -24,18 +25,21 @@ fn send_samples(
   id: Str,
   query: WindowQuery,
 ) {
-  (trip, unwound) = database.read(request, state => state.trip_with_capture(id))
-  shown = query.window_of(unwound)
-  part: Text = if shown.is_whole(unwound) { "" } else { "-{shown.first}-{shown.last}" }
-  download = http.bytes(200, sheets.content_type, []).as_attachment("{trip.drive}-{id}{part}.csv")
+  view = View.open(:csv, request, id, query)
+  download = http.bytes(200, sheets.content_type, []).as_attachment(csv_name(view))
   out.send_with(download, to => {
     var sheet = csv.Writer.for_programs(',')
-    write_headings(edit sheet, unwound)
-    for position in shown.first..=shown.last {
-      write_row(edit sheet, unwound, position)
+    write_headings(edit sheet, view.unwound)
+    for position in view.shown.first..=view.shown.last {
+      write_row(edit sheet, view.unwound, position)
       to.add(sheet.take_text())
     }
   })
+}
+
+fn csv_name(view: View) -> Text {
+  part: Text = if view.is_whole() { "" } else { "-{view.shown.first}-{view.shown.last}" }
+  "{view.trip.drive}-{view.id}{part}.csv"
 }
 
 fn write_headings(edit sheet: csv.Writer, unwound: Capture) {

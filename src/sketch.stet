@@ -32,6 +32,7 @@ pub fn draw(unwound: Capture, shown: Window, phase_indexes: [Int]) -> Html {
   axes = Axes { shown, reach }
   traces = phase_indexes.map(at => trace_of(unwound.phases[at].samples, axes, colors[at]))
   names = phase_indexes.map(at => unwound.phases[at].name).join(", ")
+  (from, to) = shown.times_text(unwound)
   (right, bottom) = (plot_left + plot_width, plot_top + plot_height)
   """
     <svg viewBox="{-margin} 0 {right + plot_left + 2 * margin} {time_axis_y + 46}" role="img" font-size="13" fill="#566372">
@@ -42,8 +43,8 @@ pub fn draw(unwound: Capture, shown: Window, phase_indexes: [Int]) -> Html {
     {trigger_line(axes, unwound.pre_trigger)}
     <text x="{plot_left}" y="{plot_top - 8}">{amps.text(reach, unwound.full_scale)} A</text>
     <text x="{plot_left}" y="{bottom + 18}">{amps.text(-reach, unwound.full_scale)} A</text>
-    <text x="{plot_left}" y="{time_axis_y + 40}">{unwound.offset_text(shown.first)} ms</text>
-    <text x="{right}" y="{time_axis_y + 40}" text-anchor="end">{unwound.offset_text(shown.last)} ms</text>
+    <text x="{plot_left}" y="{time_axis_y + 40}">{from} ms</text>
+    <text x="{right}" y="{time_axis_y + 40}" text-anchor="end">{to} ms</text>
     {time_axis(unwound.offset(shown.first).units, unwound.offset(shown.last).units)}
     </svg>
     """

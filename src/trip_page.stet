@@ -8,7 +8,6 @@ import ./capture { Capture }
 import ./layout
 import ./peak
 import ./sketch
-import ./state { database, Trip }
 import ./view { View }
 import ./window_query { WindowQuery }
 
@@ -22,16 +21,14 @@ fn send_trip(
   id: Str,
   query: WindowQuery,
 ) {
-  (trip, unwound) = database.read(request, state => state.trip_with_capture(id))
-  shown = query.window_of(unwound)
-  view = View { page: :trip_page, id, unwound, shown }
+  view = View.open(:trip_page, request, id, query)
   page.send_with(edit out, 200, [], fill: to => {
-    to.add(layout.opening("Trip of {trip.drive} at {trip.tripped_at}"))
+    to.add(layout.opening("Trip of {view.trip.drive} at {view.trip.tripped_at}"))
     to.add(links(view))
-    to.add(summary(trip, view))
-    for at in 0..unwound.phases.size { to.add(phase_section(view, at)) }
-    to.add(table_opening(unwound))
-    for position in shown.first..=shown.last { to.add(row(unwound, position)) }
+    to.add(summary(view))
+    for at in 0..view.unwound.phases.size { to.add(phase_section(view, at)) }
+    to.add(table_opening(view.unwound))
+    for position in view.shown.first..=view.shown.last { to.add(row(view.unwound, position)) }
     to.add("</tbody></table>{layout.closing}")
   })
 }
@@ -44,7 +41,7 @@ fn links(view: View) -> Html {
     """
 }
 
-fn summary(trip: Trip, view: View) -> Html {
+fn summary(view: View) -> Html {
   unwound = view.unwound
   """
     <dl>
@@ -52,7 +49,7 @@ fn summary(trip: Trip, view: View) -> Html {
     <dt>Full scale</dt><dd>{amps.text(32_768, unwound.full_scale)} A</dd>
     <dt>Samples</dt><dd>{unwound.length} per phase, {unwound.sample_period_ns} ns apart</dd>
     <dt>Trigger</dt><dd><a href="{view.row_address(unwound.pre_trigger)}">Position {unwound.pre_trigger}</a></dd>
-    <dt>Received</dt><dd>{trip.received_at}</dd>
+    <dt>Received</dt><dd>{view.trip.received_at}</dd>
     </dl>
     {view.controls()}
     {view.legend()}

@@ -1,16 +1,26 @@
-// What both of a trip's pages say about their window, and their links.
+// A trip's two pages and its CSV: how each is opened, what the pages say about their window, and
+// their links.
 import markup
+import server/http { Request }
 import ./amps
 import ./capture { Capture }
 import ./peak { Peak }
+import ./state { database, Trip }
 import ./window { Move, Window }
-import ./window_query
+import ./window_query { WindowQuery }
 
 pub type Target = trip_page | comparison | csv
 
-// One page of the trip with this id, which shows this window of its capture.
-pub data View { page: Target, id: Str, unwound: read Capture, shown: Window }
+// A page or the CSV of the trip with this id, which shows this window of its capture.
+pub data View { target: Target, id: Text, trip: Trip, unwound: Capture, shown: Window }
   where shown.last < unwound.length
+
+// Fails with 404 if there's no such trip, and otherwise with 400 if the window is bad or empty.
+pub fn View.open(target: Target, request: Request, id: Str, query: WindowQuery) -> View {
+  (trip, unwound) = database.read(request, state => state.trip_with_capture(id))
+  shown = query.window_of(unwound)
+  View { target, id, trip, unwound, shown }
+}
 
 pub fn View.is_whole(self) -> Bool { @shown.is_whole(@unwound) }
 
@@ -35,13 +45,13 @@ pub fn View.controls(self) -> Html {
   for move in Move.all {
     moved = @shown.after(move, @unwound)
     if moved != @shown {
-      links.push("<a href=\"{@address(@page, moved)}\">{move.label}</a>\n")
+      links.push("<a href=\"{@address(@target, moved)}\">{move.label}</a>\n")
     }
   }
 
-  (from, to) = (@unwound.offset_text(@shown.first), @unwound.offset_text(@shown.last))
+  (from, to) = @shown.times_text(@unwound)
   """
-    <form action="{@path(@page)}">
+    <form action="{@path(@target)}">
       <label>From (ms) <input name="from_ms" type="number" step="any" value="{from}"></label>
       <label>To (ms) <input name="to_ms" type="number" step="any" value="{to}"></label>
       <button>Show</button>
@@ -52,7 +62,7 @@ pub fn View.controls(self) -> Html {
 
 // The address of a row of the table, in this window if it has that row.
 pub fn View.row_address(self, position: Size) -> Text {
-  if @page is :trip_page and @shown.has(position) { return "#at-{position}" }
+  if @target is :trip_page and @shown.has(position) { return "#at-{position}" }
   "{@address(:trip_page, @shown.showing(@unwound, position))}#at-{position}"
 }
 
@@ -67,7 +77,7 @@ pub fn View.peak_link(self, found: Peak) -> Html {
 pub fn View.summary(self) -> Html {
   of_trip: Html = "<dt>Peak current</dt><dd>{@peak_link(peak.of_capture(@unwound))}</dd>"
   if @is_whole() { return of_trip }
-  (from, to) = (@unwound.offset_text(@shown.first), @unwound.offset_text(@shown.last))
+  (from, to) = @shown.times_text(@unwound)
   """
     <dt>Window</dt><dd>Positions {@shown.first} to {@shown.last}, from {from} ms to {to} ms</dd>
     {of_trip}

@@ -20,6 +20,13 @@ pub fn Window.part_of(self, samples: [i16]) -> [i16] {
   samples[@first..@last + 1]
 }
 
+// The times of the window's first and last samples, in exact milliseconds.
+pub fn Window.times_text(self, unwound: Capture) -> (Text, Text) {
+  require @last < unwound.length
+
+  (unwound.offset_text(@first), unwound.offset_text(@last))
+}
+
 // A time from the trigger that a window may start or end at. Every sample's time is one.
 pub type Time = Milliseconds where -1_000_000_000 <= it <= 1_000_000_000
 

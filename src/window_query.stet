@@ -28,7 +28,7 @@ pub fn WindowQuery.window_of(self, unwound: Capture) -> Window {
 }
 
 fn empty_window(unwound: Capture) -> error.Error {
-  (first, last) = (unwound.offset_text(0), unwound.offset_text(unwound.length - 1))
+  (first, last) = window.whole(unwound).times_text(unwound)
   explanation.attach(
     error.bad_request("the window has no sample", code: "empty_window"),
     "That window has no sample. The capture runs from {first} ms to {last} ms.",
@@ -45,5 +45,6 @@ fn read_time(name: Literal, given: Text?) -> Time? {
 // The query string that names this window, with its question mark. The whole capture needs none.
 pub fn text(unwound: Capture, shown: Window) -> Text {
   if shown.is_whole(unwound) { return "" }
-  "?from_ms={unwound.offset_text(shown.first)}&to_ms={unwound.offset_text(shown.last)}"
+  (from, to) = shown.times_text(unwound)
+  "?from_ms={from}&to_ms={to}"
 }
