@@ -20,3 +20,7 @@ pub fn text(level: Level, full_scale: FullScale) -> Text {
 
   decimals.quotient(level * full_scale.units, divisor)
 }
+
+// The full scale is the current of a level of 32768. Printing it as that gives it the same form as
+// every other current, where a Decimal's own text would have nine places.
+pub fn full_scale_text(full_scale: FullScale) -> Text { text(32_768, full_scale) }

@@ -12,7 +12,7 @@ expect text(32_767, 99_999.999999999) == "99996.948242186500030517578125"
 test "the ends of the range print as exactly the full scale" (full_scale: FullScale) {
   plain = full_scale.text().without_trailing_zeros()
   expect text(-32_768, full_scale) == "-{plain}"
-  expect text(32_768, full_scale) == plain
+  expect text(32_768, full_scale) == plain and full_scale_text(full_scale) == plain
 }
 
 test "any value matches a plain version" (level: Level, full_scale: FullScale) {

@@ -16,14 +16,14 @@ pub fn add_routes(edit router: http.Router<Text>) { router.read("GET /trips/:id/
 
 fn compare(_: SignedIn<Text>, request: Request, id: Str, query: WindowQuery) -> Response {
   view = View.open(:comparison, request, id, query)
-  summary: Html = if view.is_whole() { "" } else { "<dl>{view.summary()}</dl>" }
+  peaks: Html = if view.is_whole() { "" } else { "<dl>{view.peak_entries()}</dl>" }
   within = view.qualifier()
   every_phase = List.filled_by(view.unwound.phases.size, at => Int(at))
   layout.respond(
     "Phases of {view.trip.drive} at {view.trip.tripped_at}",
     """
       <p><a href="{view.address_of(:trip_page)}">Back to the trip</a></p>
-      {summary}
+      {peaks}
       {view.controls()}
       {view.legend()}
       {sketch.draw(view.unwound, view.shown, every_phase)}
@@ -39,7 +39,7 @@ fn compare(_: SignedIn<Text>, request: Request, id: Str, query: WindowQuery) -> 
 
 fn row(unwound: Capture, shown: Window, at: Int) -> Html {
   phase = unwound.phases[at]
-  found = peak.of_phase(phase.samples, shown)
+  found = peak.of_phase_in_window(phase.samples, shown)
   lowest = shown.part_of(phase.samples).min() else panic("a window has samples")
   highest = shown.part_of(phase.samples).max() else panic("a window has samples")
   """
@@ -49,6 +49,6 @@ fn row(unwound: Capture, shown: Window, at: Int) -> Html {
     <td>{amps.text(lowest, unwound.full_scale)}</td>
     <td>{amps.text(highest, unwound.full_scale)}</td>
     <td>{amps.text(phase.samples[unwound.pre_trigger], unwound.full_scale)}</td>
-    <td>{mean.of_phase(phase.samples, shown).amps_text(unwound.full_scale)}</td></tr>
+    <td>{mean.of_phase_in_window(phase.samples, shown).amps_text(unwound.full_scale)}</td></tr>
     """
 }

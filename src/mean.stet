@@ -12,7 +12,7 @@ const enough_tens = 1_000_000_000_000_000_000
 pub data Mean { total: Int, count: Size }
   where 1 <= count <= max_samples and -32_768 * count <= total <= 32_767 * count
 
-pub fn of_phase(samples: [i16], shown: Window) -> Mean {
+pub fn of_phase_in_window(samples: [i16], shown: Window) -> Mean {
   require shown.last < samples.size
   claim result.total == samples[shown.first..shown.last + 1].sum()
   claim result.count == shown.last - shown.first + 1

@@ -1,11 +1,14 @@
 import ./examples { by_multiplying }
 
 fn text_of(samples: [i16], full_scale: FullScale) -> Text {
-  of_phase(samples, Window { first: 0, last: samples.size - 1 }).amps_text(full_scale)
+  of_phase_in_window(samples, Window { first: 0, last: samples.size - 1 }).amps_text(full_scale)
 }
 
-expect of_phase([99, 1, -7, 3, 99], Window { first: 1, last: 3 }) == Mean { total: -3, count: 3 }
-expect of_phase([99, 1, -7, 3, 99], Window { first: 2, last: 2 }) == Mean { total: -7, count: 1 }
+expect of_phase_in_window([99, 1, -7, 3, 99], Window { first: 1, last: 3 })
+  == Mean { total: -3, count: 3 }
+
+expect of_phase_in_window([99, 1, -7, 3, 99], Window { first: 2, last: 2 })
+  == Mean { total: -7, count: 1 }
 
 test "a mean is a decimal if its digits end" {
   expect text_of([8192, -8192], 50) == "0"

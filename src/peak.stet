@@ -8,7 +8,7 @@ pub type Magnitude = Int where 0 <= it <= 32_768
 // `position` counts from the start of the unwound capture, even for a window's peak.
 pub data Peak { magnitude: Magnitude, position: Size }
 
-pub fn of_samples(samples: [i16]) -> Peak {
+pub fn of_phase(samples: [i16]) -> Peak {
   require not samples.is_empty()
   claim result.position < samples.size and Int(samples[result.position]).abs() == result.magnitude
   claim every at, sample in samples { is_covered(sample, at, result) }
@@ -22,18 +22,18 @@ pub fn of_samples(samples: [i16]) -> Peak {
   peak
 }
 
-pub fn of_phase(samples: [i16], shown: Window) -> Peak {
+pub fn of_phase_in_window(samples: [i16], shown: Window) -> Peak {
   require shown.last < samples.size
   claim shown.first <= result.position <= shown.last
   claim Int(samples[result.position]).abs() == result.magnitude
   claim every at in shown.first..=shown.last { is_covered(samples[at], at, result) }
 
-  found = of_samples(shown.part_of(samples))
+  found = of_phase(shown.part_of(samples))
   Peak { ..found, position: shown.first + found.position }
 }
 
 // If several phases reach the peak, the one that gets there first sets its time.
-pub fn of_window(capture: Capture, shown: Window) -> Peak {
+pub fn of_capture_in_window(capture: Capture, shown: Window) -> Peak {
   require shown.last < capture.length
   claim shown.first <= result.position <= shown.last
   claim any phase in capture.phases {
@@ -44,9 +44,9 @@ pub fn of_window(capture: Capture, shown: Window) -> Peak {
     every at in shown.first..=shown.last { is_covered(phase.samples[at], at, result) }
   }
 
-  var peak = of_phase(capture.phases[0].samples, shown)
+  var peak = of_phase_in_window(capture.phases[0].samples, shown)
   for at in 1..capture.phases.size {
-    other = of_phase(capture.phases[at].samples, shown)
+    other = of_phase_in_window(capture.phases[at].samples, shown)
     is_earlier_tie = other.magnitude == peak.magnitude and other.position < peak.position
     if other.magnitude > peak.magnitude or is_earlier_tie { peak = other }
   }
@@ -64,7 +64,7 @@ pub fn of_capture(capture: Capture) -> Peak {
     every at, sample in phase.samples { is_covered(sample, at, result) }
   }
 
-  of_window(capture, window.whole(capture))
+  of_capture_in_window(capture, window.whole(capture))
 }
 
 // Whether a sample is within plus or minus the peak, and short of it if it comes earlier.

@@ -28,7 +28,7 @@ pub fn draw(unwound: Capture, shown: Window, phase_indexes: [Int]) -> Html {
   require shown.last < unwound.length
 
   // A window of zeros still needs an axis.
-  reach: amps.Level = max(peak.of_window(unwound, shown).magnitude, 1)
+  reach: amps.Level = max(peak.of_capture_in_window(unwound, shown).magnitude, 1)
   axes = Axes { shown, reach }
   traces = phase_indexes.map(at => trace_of(unwound.phases[at].samples, axes, colors[at]))
   names = phase_indexes.map(at => unwound.phases[at].name).join(", ")
@@ -115,7 +115,7 @@ fn trace_of(samples: [i16], axes: Axes, color: Str) -> Html {
   points = outline(part, plot_width)
     .map(at => "{axes.x(axes.shown.first + at)},{axes.y(part[at])}")
     .join(" ")
-  peak_at = peak.of_phase(samples, axes.shown).position
+  peak_at = peak.of_phase_in_window(samples, axes.shown).position
   """
     <polyline points="{points}" fill="none" stroke="{color}" stroke-width="1.2" stroke-linejoin="round"/>
     <circle cx="{axes.x(peak_at)}" cy="{axes.y(samples[peak_at])}" r="4" fill="{color}"/>

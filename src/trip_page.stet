@@ -45,8 +45,8 @@ fn summary(view: View) -> Html {
   unwound = view.unwound
   """
     <dl>
-    {view.summary()}
-    <dt>Full scale</dt><dd>{amps.text(32_768, unwound.full_scale)} A</dd>
+    {view.peak_entries()}
+    <dt>Full scale</dt><dd>{amps.full_scale_text(unwound.full_scale)} A</dd>
     <dt>Samples</dt><dd>{unwound.length} per phase, {unwound.sample_period_ns} ns apart</dd>
     <dt>Trigger</dt><dd><a href="{view.row_address(unwound.pre_trigger)}">Position {unwound.pre_trigger}</a></dd>
     <dt>Received</dt><dd>{view.trip.received_at}</dd>
@@ -58,10 +58,10 @@ fn summary(view: View) -> Html {
 
 fn phase_section(view: View, at: Int) -> Html {
   phase = view.unwound.phases[at]
-  var peaks: Html = "<p>Peak {view.peak_link(peak.of_samples(phase.samples))}</p>"
+  var peaks: Html = "<p>Peak {view.peak_link(peak.of_phase(phase.samples))}</p>"
   if not view.is_whole() {
     peaks.add(
-      "<p>Peak in this window {view.peak_link(peak.of_phase(phase.samples, view.shown))}</p>"
+      "<p>Peak in this window {view.peak_link(peak.of_phase_in_window(phase.samples, view.shown))}</p>"
     )
   }
 

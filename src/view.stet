@@ -74,14 +74,14 @@ pub fn View.peak_link(self, found: Peak) -> Html {
 }
 
 // The entries of a <dl> for the trip's own peak and, if the window is partial, for that too.
-pub fn View.summary(self) -> Html {
+pub fn View.peak_entries(self) -> Html {
   of_trip: Html = "<dt>Peak current</dt><dd>{@peak_link(peak.of_capture(@unwound))}</dd>"
   if @is_whole() { return of_trip }
   (from, to) = @shown.times_text(@unwound)
   """
     <dt>Window</dt><dd>Positions {@shown.first} to {@shown.last}, from {from} ms to {to} ms</dd>
     {of_trip}
-    <dt>Peak in this window</dt><dd>{@peak_link(peak.of_window(@unwound, @shown))}</dd>
+    <dt>Peak in this window</dt><dd>{@peak_link(peak.of_capture_in_window(@unwound, @shown))}</dd>
     """
 }
 
