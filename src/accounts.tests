@@ -1,4 +1,4 @@
-import server/scenarios { Reply, anonymous }
+import server/scenarios { Reply, anonymous, set_disk_fault }
 import ./examples { example_file }
 import ./reading { filled_in, hidden_fields }
 import ./scenes { with_server }
@@ -20,6 +20,16 @@ test "a browser is asked to sign in, and sees pages until it signs out" {
 
     expect browser.post("/logout", "").status() == 200 and browser.path == "/login"
     expect browser.get("/drives").status() == 401
+  })
+}
+
+test "while the disk is full nobody can sign in, but those who have can still read" {
+  with_server(() => {
+    admin = users.log_in("admin")
+    id = upload(add_drive(admin, "pump"), example_file)
+    set_disk_fault(:full)
+    expect anonymous().post("/login", right, :form).status() == 507
+    expect admin.get("/trips/{id}").status() == 200
   })
 }
 
