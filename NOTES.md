@@ -39,12 +39,11 @@
 
 ### Drives and their keys
 
-- A drive's name has 1 to 64 letters, digits, hyphens or underscores, and its case matters. Drives and
-  trips can't be renamed or removed.
+- A drive's name has 1 to 64 letters, digits, hyphens or underscores, and its case matters. A drive
+  can't be renamed or removed.
 - The pre-trigger count is the drive's setting on this server, so an admin has to change it here when a
   drive is reconfigured. A new count applies only to later uploads, and none is ever shifted to fit.
-- A drive has at most one key. Issuing one asks for the admin's password, and shows the key once.
-- The form issues a key only while the drive has the key that it had when the form was shown, or had
+- The key form issues a key only while the drive has the key that it had when the form was shown, or had
   none then and has none now, even if one was issued and revoked in between. Otherwise it gets 409 and
   changes nothing, and that page says that the key has changed and links to the drive's key page. A
   wrong password gets 403 either way, and a post with the password alone always issues a key.
@@ -52,9 +51,8 @@
 
 ### Uploads
 
-- Two uploads are the same trip only if their bytes are the same. A file that a drive has already
-  stored gets its trip's id, even if it would be refused as a new file today, or the drive's quota is
-  used up.
+- A file that a drive has already stored gets its trip's id, even if it would be refused as a new file
+  today, or the drive's quota is used up.
 - A file that has all arrived is stored even if its drive hangs up, unless it has to wait over 30 s
   for its turn on a busy server.
 - A file whose timing is uneven, but that has another flaw too, is refused for that other flaw.
