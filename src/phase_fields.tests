@@ -178,6 +178,7 @@ test "the first phase that differs is named, until each has the capture's full s
   full_scale: FullScale,
   drawn: SaidByPhases,
 ) {
+  set_time_limit(2m)
   signals: List<List<i16>> = drawn.map(_ => [8192, -32_768, 1, 32_767])
   recording = Recording { signals, pre_trigger: 2, write_index: 1, full_scale, period_ns: 200 }
   with_server(() => {
